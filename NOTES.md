@@ -1,0 +1,13 @@
+# Notes
+
+## Open questions
+- SPEC.md asks for "comparable" values. States and events are taken to be values that can key a Map, which leaves out those that hold a float, a Map or a Set. Guards may hold them.
+- SPEC.md doesn't say whether the function that judges guards may have effects. It may not, since one that read the clock or counted its calls could permit an event and then refuse it in the same context.
+
+## Rules that must always hold
+1. The machine only moves along a row that I declared for its state and my event, and never past a guard that failed.
+2. If several rows pass, the one that I declared first wins.
+3. A refused event changes nothing.
+4. A refusal tells me the truth: either no row applies, or these are all the guards that failed.
+5. An event is listed as permitted exactly when sending it in the same context would succeed.
+6. The audit finds every pair that has no row and, apart from those, every pair that has only guarded rows. It reports nothing else.

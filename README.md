@@ -1,0 +1,3 @@
+# statetable
+
+A flat state machine for Stet programs, declared as a transition table.
