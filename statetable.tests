@@ -1,0 +1,105 @@
+// A lift's doors.
+type Door = closed | open | closing | jammed
+type Signal = press_open | timer | shut
+type Check = at_floor | doorway_clear | override_key
+
+const door_rows: List<Row<Door, Signal, Check>> = [
+  Row { from: :closed, event: :press_open, guard: :at_floor, to: :open },
+  Row { from: :open, event: :timer, guard: :doorway_clear, to: :closing },
+  Row { from: :closing, event: :shut, guard: :doorway_clear, to: :closed },
+  Row { from: :closed, event: :press_open, guard: :override_key, to: :jammed },
+  Row { from: :closing, event: :press_open, to: :open },
+  Row { from: :closing, event: :shut, to: :open },
+]
+
+test "a row with no guard is always taken" {
+  expect Table.new(door_rows).next(:closing, :press_open, _ => false) == :open
+}
+
+test "the first row that passes wins" {
+  doors = Table.new(door_rows)
+  expect doors.next(:closed, :press_open, _ => true) == :open
+  expect doors.next(:closed, :press_open, check => check == :override_key) == :jammed
+}
+
+test "a last row with no guard is a fallback" {
+  doors = Table.new(door_rows)
+  expect doors.next(:closing, :shut, _ => true) == :closed
+  expect doors.next(:closing, :shut, _ => false) == :open
+}
+
+test "a row with no guard hides the rows after it" {
+  table = Table<Int, Text, Text>.new([
+    Row { from: 0, event: "go", to: 1 },
+    Row { from: 0, event: "go", guard: "ready", to: 2 },
+  ])
+
+  expect table.next(0, "go", _ => true) == 1
+}
+
+test "no guard is judged after the winning row, or for another event" {
+  doors = Table.new(door_rows)
+  to = doors.next(:closed, :press_open, check => check == :at_floor or panic("judged {check}"))
+  expect to == :open
+}
+
+test "a refusal says that no row applies" {
+  doors = Table.new(door_rows)
+  expect doors.next(:open, :shut, _ => true) fails Refusal {
+    state: :open,
+    event: :shut,
+    reason: :no_row,
+  }
+
+  expect doors.next(:jammed, :timer, _ => true) fails Refusal { reason: :no_row, .. }
+  expect Table<Int, Int, Int>.new([]).next(0, 0, _ => true) fails Refusal { reason: :no_row, .. }
+}
+
+test "a refusal names every guard that failed, in the table's order" {
+  expect Table.new(door_rows).next(:closed, :press_open, _ => false) fails Refusal {
+    state: :closed,
+    event: :press_open,
+    reason: :guards_failed([:at_floor, :override_key]),
+  }
+}
+
+type Limit = below(F64) | above(F64)
+
+test "states may be tuples, and guards may hold numbers" {
+  table = Table<(Text, Int), Text, Limit>.new([
+    Row { from: ("floor", 1), event: "up", guard: :below(630.0), to: ("floor", 2) },
+  ])
+
+  expect table.next(("floor", 1), "up", limit => limit is :below(kg) and 80.5 < kg) == ("floor", 2)
+}
+
+// Generated tables have few values, so that their rows often share a state and an event.
+type Small = Int where 0 <= it <= 2
+type SmallRow = Row<Small, Small, Small>
+type Outcome = moved(Small) | refused(Reason<Small>)
+
+// The plain version, which reads every row from the top.
+fn scan(rows: [SmallRow], state: Small, event: Small, passing: [Small]) -> Outcome {
+  var failed = List<Small>()
+  for row in rows {
+    if row.from != state or row.event != event { continue }
+    guard = row.guard else return :moved(row.to)
+    if passing.has(guard) { return :moved(row.to) }
+    failed.push(guard)
+  }
+
+  :refused(if failed.is_empty() { :no_row } else { :guards_failed(failed) })
+}
+
+test "the index agrees with reading every row" (rows: List<SmallRow>, passing: List<Small>) {
+  table = Table.new(rows)
+  for state in 0..=2 {
+    for event in 0..=2 {
+      outcome = Outcome.moved(table.next(state, event, guard => passing.has(guard))) catch refusal {
+        Outcome.refused(refusal.reason)
+      }
+
+      expect outcome == scan(rows, state, event, passing)
+    }
+  }
+}
