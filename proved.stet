@@ -1,8 +1,12 @@
 // This file is only here for its proofs, and the package's users can't import it. A generic
 // function is proved for the types and closures that it's given, so these calls supply some.
-import ./statetable { Refusal, Table }
+import ./statetable { Machine, Table }
 
 // Any context comes down to the set of guards that pass in it.
 pub fn next(table: Table<Int, Text, Int>, state: Int, event: Text, passing: Set<Int>) -> Int {
   table.next(state, event, guard => passing.has(guard))
+}
+
+pub fn send(edit machine: Machine<Int, Text, Int>, event: Text, passing: Set<Int>) {
+  machine.send(event, guard => passing.has(guard))
 }

@@ -79,6 +79,34 @@ pub fn Table.next(
   fail Refusal { state, event, reason: :guards_failed(rows.filter_map(row => row.guard)) }
 }
 
+// A table and a current state. Only `send` changes the state.
+pub type Machine<State: Key + Copy + Owned, Event: Key + Copy + Owned, Guard: Copy + Owned> {
+  pub readonly table: Table<State, Event, Guard>,
+  pub readonly state: State,
+}
+
+// Starts a machine in any state, such as one that was saved earlier.
+pub fn Machine.new(
+  take table: Table<State, Event, Guard>,
+  take state: State,
+) -> Machine<State, Event, Guard> {
+  claim identical(result.table, old table) and result.state == old state
+
+  Machine { table, state }
+}
+
+// Takes an event, by the first row that passes. If it's refused, nothing changes.
+pub fn Machine.send(edit self, event: Event, passes: pure fn(Guard) -> Bool uses nothing)
+    fails Refusal<State, Event, Guard> {
+  claim succeeds == can_take(@table.rows, old @state, event, passes)
+  claim if succeeds { leads_to(@table.rows, old @state, event, passes, @state) }
+  claim if fails Refusal(refusal) { explains(refusal, @table.rows, @state, event, passes) }
+  claim if fails { identical(self, old self) }
+  claim identical(@table, old @table)
+
+  @state = @table.next(@state, event, passes)
+}
+
 fn Row.is_open(self, passes: fn(Guard) -> Bool) -> Bool {
   if @guard is some(guard) { passes(guard) } else { true }
 }

@@ -63,6 +63,36 @@ test "a refusal names every guard that failed, in the table's order" {
   }
 }
 
+test "a machine follows its table" {
+  var doors = Machine.new(Table.new(door_rows), :closed)
+  doors.send(:press_open, check => check == :at_floor)
+  expect doors.state == :open
+  doors.send(:timer, _ => true)
+  doors.send(:shut, _ => true)
+  expect doors.state == :closed
+}
+
+test "a refused event changes nothing, and can be sent again" {
+  var doors = Machine.new(Table.new(door_rows), :open)
+  expect doors.send(:shut, _ => true) fails Refusal { reason: :no_row, .. }
+  expect doors.send(:timer, _ => false) fails Refusal {
+    reason: :guards_failed([:doorway_clear]),
+    ..,
+  }
+
+  expect doors.state == :open
+  doors.send(:timer, _ => true)
+  expect doors.state == :closing
+}
+
+test "machines that share a table move apart" {
+  table = Table.new(door_rows)
+  var front = Machine.new(table, :closed)
+  rear = Machine.new(table, :closed)
+  front.send(:press_open, _ => true)
+  expect front.state == :open and rear.state == :closed
+}
+
 type Limit = below(F64) | above(F64)
 
 test "states may be tuples, and guards may hold numbers" {
@@ -101,5 +131,25 @@ test "the index agrees with reading every row" (rows: List<SmallRow>, passing: L
 
       expect outcome == scan(rows, state, event, passing)
     }
+  }
+}
+
+data Step { event: Small, passing: List<Small> }
+
+test "a run of events agrees with reading every row" (rows: List<SmallRow>, steps: List<Step>) {
+  var machine = Machine.new(Table.new(rows), 0), state: Small = 0
+  for step in steps {
+    match scan(rows, state, step.event, step.passing) {
+      :moved(to) => {
+        machine.send(step.event, guard => step.passing.has(guard))
+        state = to
+      }
+      :refused(reason) => {
+        expect machine.send(step.event, guard => step.passing.has(guard)) fails Refusal(refusal)
+          and refusal == Refusal { state, event: step.event, reason }
+      }
+    }
+
+    expect machine.state == state
   }
 }
