@@ -10,3 +10,16 @@ pub fn next(table: Table<Int, Text, Int>, state: Int, event: Text, passing: Set<
 pub fn send(edit machine: Machine<Int, Text, Int>, event: Text, passing: Set<Int>) {
   machine.send(event, guard => passing.has(guard))
 }
+
+// An event is listed as permitted exactly when sending it in the same context succeeds.
+pub fn permitted_agrees_with_send(
+  edit machine: Machine<Int, Text, Int>,
+  event: Text,
+  passing: Set<Int>,
+) -> Bool {
+  claim result
+
+  is_listed = machine.permitted(guard => passing.has(guard)).has(event)
+  machine.send(event, guard => passing.has(guard)) catch _ { return not is_listed }
+  is_listed
+}

@@ -79,6 +79,25 @@ pub fn Table.next(
   fail Refusal { state, event, reason: :guards_failed(rows.filter_map(row => row.guard)) }
 }
 
+// Lists the events that `next` would accept from `state`, once each. They're in the order in which
+// the state's rows first name them.
+pub fn Table.permitted(
+  self,
+  state: State,
+  passes: pure fn(Guard) -> Bool uses nothing,
+) -> List<Event> {
+  claim every event: Event { result.has(event) == can_take(@rows, state, event, passes) }
+  claim has_no_repeats(result)
+
+  by_event = @index.get(state) else return []
+  var events = List<Event>()
+  for event, rows in by_event {
+    if rows.any(row => row.is_open(passes)) { events.push(event) }
+  }
+
+  events
+}
+
 // A table and a current state. Only `send` changes the state.
 pub type Machine<State: Key + Copy + Owned, Event: Key + Copy + Owned, Guard: Copy + Owned> {
   pub readonly table: Table<State, Event, Guard>,
@@ -105,6 +124,17 @@ pub fn Machine.send(edit self, event: Event, passes: pure fn(Guard) -> Bool uses
   claim identical(@table, old @table)
 
   @state = @table.next(@state, event, passes)
+}
+
+// Lists the events that `send` would accept now, in the same order as `Table.permitted`.
+pub fn Machine.permitted(self, passes: pure fn(Guard) -> Bool uses nothing) -> List<Event> {
+  claim every event: Event {
+    result.has(event) == can_take(@table.rows, @state, event, passes)
+  }
+
+  claim has_no_repeats(result)
+
+  @table.permitted(@state, passes)
 }
 
 fn Row.is_open(self, passes: fn(Guard) -> Bool) -> Bool {
@@ -173,5 +203,11 @@ pub spec fn explains<State: Key + Copy, Event: Key + Copy, Guard: Copy>(
     :guards_failed(guards) => guards.size == candidates.size > 0 and every at, guard in guards {
       identical(candidates[at].guard, some(guard)) and not passes(guard)
     }
+  }
+}
+
+pub spec fn has_no_repeats<T: Equal>(items: [T]) -> Bool {
+  every i in 0..items.size {
+    every j in 0..i { items[i] != items[j] }
   }
 }

@@ -93,6 +93,21 @@ test "machines that share a table move apart" {
   expect front.state == :open and rear.state == :closed
 }
 
+test "what's permitted depends on the context" {
+  doors = Machine.new(Table.new(door_rows), :closed)
+  expect doors.permitted(_ => false) == []
+  expect doors.permitted(check => check == :override_key) == [:press_open]
+  expect doors.permitted(_ => true) == [:press_open]
+}
+
+test "permitted events are in the order of their first rows, even if those fail" {
+  expect Table.new(door_rows).permitted(:closing, _ => false) == [:shut, :press_open]
+}
+
+test "a state with no rows permits nothing" {
+  expect Table.new(door_rows).permitted(:jammed, _ => true) == []
+}
+
 type Limit = below(F64) | above(F64)
 
 test "states may be tuples, and guards may hold numbers" {
@@ -152,4 +167,21 @@ test "a run of events agrees with reading every row" (rows: List<SmallRow>, step
 
     expect machine.state == state
   }
+}
+
+test "the permitted events are those that can be sent, in order" (
+  rows: List<SmallRow>,
+  state: Small,
+  passing: List<Small>,
+) {
+  machine = Machine.new(Table.new(rows), state)
+  var accepted = List<Small>()
+  for row in rows {
+    if row.from != state { continue }
+    var trial = copy machine
+    trial.send(row.event, guard => passing.has(guard)) catch _ { continue }
+    accepted.push_unique(row.event)
+  }
+
+  expect machine.permitted(guard => passing.has(guard)) == accepted
 }
