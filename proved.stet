@@ -23,3 +23,22 @@ pub fn permitted_agrees_with_send(
   machine.send(event, guard => passing.has(guard)) catch _ { return not is_listed }
   is_listed
 }
+
+// An audit gives no false comfort: a pair that it doesn't report is accepted in every context.
+pub fn unreported_pair_is_accepted(
+  table: Table<Int, Text, Int>,
+  states: [Int],
+  events: [Text],
+  state: Int,
+  event: Text,
+  passing: Set<Int>,
+) -> Bool {
+  require states.has(state) and events.has(event)
+
+  claim result
+
+  audit = table.audit(states, events)
+  if audit.unhandled.has((state, event)) or audit.guarded_only.has((state, event)) { return true }
+  _ = table.next(state, event, guard => passing.has(guard)) catch _ { return false }
+  true
+}

@@ -98,6 +98,45 @@ pub fn Table.permitted(
   events
 }
 
+// The gaps in a table. No pair is in both lists.
+pub data Audit<State, Event> {
+  // These have no row, so they're always refused.
+  unhandled: List<(State, Event)>,
+  // These have rows, but every one has a guard. They're refused whenever all of those fail, and an
+  // audit can't tell whether that can happen.
+  guarded_only: List<(State, Event)>,
+}
+
+// Looks at every pair of one of `states` and one of `events`. Pairs are reported once each, in the
+// order of `states` and then of `events`.
+pub fn Table.audit(self, states: [State], events: [Event]) -> Audit<State, Event> {
+  claim result.covers(@rows, (state, event) => states.has(state) and events.has(event))
+
+  var audit = Audit<State, Event> { unhandled: [], guarded_only: [] }
+  distinct_states = Set.of(states).keys()
+  distinct_events = Set.of(events).keys()
+  for i, state in distinct_states {
+    invariant audit.covers(@rows, (s, e) => distinct_states[..i].has(s) and distinct_events.has(e))
+
+    for j, event in distinct_events {
+      invariant audit.covers(
+        @rows,
+        (s, e) => (distinct_states[..i].has(s) and distinct_events.has(e))
+          or (s == state and distinct_events[..j].has(e)),
+      )
+
+      rows = look_up(@index, state, event)
+      if rows.is_empty() {
+        audit.unhandled.push((state, event))
+      } else if rows.all(row => row.guard is not none) {
+        audit.guarded_only.push((state, event))
+      }
+    }
+  }
+
+  audit
+}
+
 // A table and a current state. Only `send` changes the state.
 pub type Machine<State: Key + Copy + Owned, Event: Key + Copy + Owned, Guard: Copy + Owned> {
   pub readonly table: Table<State, Event, Guard>,
@@ -203,6 +242,20 @@ pub spec fn explains<State: Key + Copy, Event: Key + Copy, Guard: Copy>(
     :guards_failed(guards) => guards.size == candidates.size > 0 and every at, guard in guards {
       identical(candidates[at].guard, some(guard)) and not passes(guard)
     }
+  }
+}
+
+// The audit has exactly the gaps among the pairs that were asked about, each in the right list.
+pub spec fn Audit.covers<State: Key + Copy, Event: Key + Copy, Guard: Copy>(
+  self,
+  rows: [Row<State, Event, Guard>],
+  is_asked: fn(State, Event) -> Bool,
+) -> Bool {
+  every state: State, event: Event {
+    candidates = rows_for(rows, state, event)
+    all_guarded = candidates.size > 0 and every row in candidates { row.guard is not none }
+    @unhandled.has((state, event)) == (is_asked(state, event) and candidates.size == 0)
+      and @guarded_only.has((state, event)) == (is_asked(state, event) and all_guarded)
   }
 }
 

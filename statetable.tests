@@ -108,6 +108,31 @@ test "a state with no rows permits nothing" {
   expect Table.new(door_rows).permitted(:jammed, _ => true) == []
 }
 
+test "an audit tells pairs with no row from pairs with only guarded rows" {
+  audit = Table.new(door_rows).audit(Door.all, Signal.all)
+  expect audit.unhandled == [
+    (:closed, :timer),
+    (:closed, :shut),
+    (:open, :press_open),
+    (:open, :shut),
+    (:closing, :timer),
+    (:jammed, :press_open),
+    (:jammed, :timer),
+    (:jammed, :shut),
+  ]
+
+  // (:closing, :shut) has a guarded row too, but its fallback covers it.
+  expect audit.guarded_only == [(:closed, :press_open), (:open, :timer)]
+}
+
+test "an audit covers only what it's given, and reports a repeated pair once" {
+  doors = Table.new(door_rows)
+  expect doors.audit([:open, :open], [:shut, :timer, :shut])
+    == Audit { unhandled: [(:open, :shut)], guarded_only: [(:open, :timer)] }
+  expect doors.audit([], Signal.all) == Audit { unhandled: [], guarded_only: [] }
+  expect doors.audit(Door.all, []) == Audit { unhandled: [], guarded_only: [] }
+}
+
 type Limit = below(F64) | above(F64)
 
 test "states may be tuples, and guards may hold numbers" {
@@ -184,4 +209,23 @@ test "the permitted events are those that can be sent, in order" (
   }
 
   expect machine.permitted(guard => passing.has(guard)) == accepted
+}
+
+test "an audit lists what's refused when every guard fails" (
+  rows: List<SmallRow>,
+  states: List<Small>,
+  events: List<Small>,
+) {
+  var expected = Audit<Small, Small> { unhandled: [], guarded_only: [] }
+  for state in states {
+    for event in events {
+      match scan(rows, state, event, []) {
+        :moved(_) => {}
+        :refused(:no_row) => expected.unhandled.push_unique((state, event))
+        :refused(:guards_failed(_)) => expected.guarded_only.push_unique((state, event))
+      }
+    }
+  }
+
+  expect Table.new(rows).audit(states, events) == expected
 }
