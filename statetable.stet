@@ -20,6 +20,19 @@ pub type Reason<Guard> =
   // It has some, and every one's guard failed. These are the guards, in the table's order.
   | guards_failed(List<Guard>)
 
+pub Refusal<State: Shown, Event: Shown, Guard: Shown> is Shown {
+  fn text(self) -> Text { "{@event} was refused in state {@state}: {@reason}" }
+}
+
+pub Reason<Guard: Shown> is Shown {
+  fn text(self) -> Text {
+    match self {
+      :no_row => "no row applies"
+      :guards_failed(guards) => "these guards failed: {guards}"
+    }
+  }
+}
+
 // The rows for each state and event, in the order that they were declared.
 type RowIndex<State: Key, Event: Key, Guard> =
   Map<State, Map<Event, List<Row<State, Event, Guard>>>>
@@ -105,6 +118,10 @@ pub data Audit<State, Event> {
   // These have rows, but every one has a guard. They're refused whenever all of those fail, and an
   // audit can't tell whether that can happen.
   guarded_only: List<(State, Event)>,
+}
+
+pub Audit<State: Shown, Event: Shown> is Shown {
+  fn text(self) -> Text { "unhandled: {@unhandled}, guarded only: {@guarded_only}" }
 }
 
 // Looks at every pair of one of `states` and one of `events`. Pairs are reported once each, in the

@@ -63,6 +63,14 @@ test "a refusal names every guard that failed, in the table's order" {
   }
 }
 
+test "a refusal reads as a sentence" {
+  var refusal = Refusal<Door, Signal, Check> { state: :closed, event: :timer, reason: :no_row }
+  expect "{refusal}" == "timer was refused in state closed: no row applies"
+  refusal.reason = :guards_failed([:at_floor, :override_key])
+  expect "{refusal}"
+    == "timer was refused in state closed: these guards failed: [at_floor, override_key]"
+}
+
 test "a machine follows its table" {
   var doors = Machine.new(Table.new(door_rows), :closed)
   doors.send(:press_open, check => check == :at_floor)
@@ -131,6 +139,11 @@ test "an audit covers only what it's given, and reports a repeated pair once" {
     == Audit { unhandled: [(:open, :shut)], guarded_only: [(:open, :timer)] }
   expect doors.audit([], Signal.all) == Audit { unhandled: [], guarded_only: [] }
   expect doors.audit(Door.all, []) == Audit { unhandled: [], guarded_only: [] }
+}
+
+test "an audit can be printed" {
+  audit = Table.new(door_rows).audit([:open], [:timer, :shut])
+  expect "{audit}" == "unhandled: [(open, shut)], guarded only: [(open, timer)]"
 }
 
 type Limit = below(F64) | above(F64)
