@@ -37,10 +37,10 @@ pub Reason<Guard: Shown> is Shown {
 type RowIndex<State: Key, Event: Key, Guard> =
   Map<State, Map<Event, List<Row<State, Event, Guard>>>>
 
-// A table never changes, and its copies share their memory, so copying one is cheap.
+// A table never changes, and can be a constant.
 pub type Table<State: Key + Copy + Owned, Event: Key + Copy + Owned, Guard: Copy + Owned> {
-  pub readonly rows: Frozen<List<Row<State, Event, Guard>>>,
-  index: Frozen<RowIndex<State, Event, Guard>>,
+  pub readonly rows: List<Row<State, Event, Guard>>,
+  index: RowIndex<State, Event, Guard>,
 }
   claim every state: State, event: Event {
     identical(look_up(@index, state, event), rows_for(@rows, state, event))
@@ -60,7 +60,7 @@ pub fn Table.new(rows: [Row<State, Event, Guard>]) -> Table<State, Event, Guard>
     index.get_or_insert(row.from, Map()).get_or_insert(row.event, []).push(row)
   }
 
-  Table { rows: Frozen.of(copy rows), index: Frozen.of(index) }
+  Table { rows, index }
 }
 
 // Returns the state that `event` leads to from `state`, by the first row that passes. Guards are
@@ -156,13 +156,14 @@ pub fn Table.audit(self, states: [State], events: [Event]) -> Audit<State, Event
 
 // A table and a current state. Only `send` changes the state.
 pub type Machine<State: Key + Copy + Owned, Event: Key + Copy + Owned, Guard: Copy + Owned> {
-  pub readonly table: Table<State, Event, Guard>,
+  pub readonly table: Frozen<Table<State, Event, Guard>>,
   pub readonly state: State,
 }
 
-// Starts a machine in any state, such as one that was saved earlier.
+// Starts a machine in any state, such as one that was saved earlier. Machines that are given the
+// same `Frozen.of(table)` share its memory.
 pub fn Machine.new(
-  take table: Table<State, Event, Guard>,
+  take table: Frozen<Table<State, Event, Guard>>,
   take state: State,
 ) -> Machine<State, Event, Guard> {
   claim identical(result.table, old table) and result.state == old state

@@ -3,29 +3,27 @@ type Door = closed | open | closing | jammed
 type Signal = press_open | timer | shut
 type Check = at_floor | doorway_clear | override_key
 
-const door_rows: List<Row<Door, Signal, Check>> = [
+const door_table = Table<Door, Signal, Check>.new([
   Row { from: :closed, event: :press_open, guard: :at_floor, to: :open },
   Row { from: :open, event: :timer, guard: :doorway_clear, to: :closing },
   Row { from: :closing, event: :shut, guard: :doorway_clear, to: :closed },
   Row { from: :closed, event: :press_open, guard: :override_key, to: :jammed },
   Row { from: :closing, event: :press_open, to: :open },
   Row { from: :closing, event: :shut, to: :open },
-]
+])
 
 test "a row with no guard is always taken" {
-  expect Table.new(door_rows).next(:closing, :press_open, _ => false) == :open
+  expect door_table.next(:closing, :press_open, _ => false) == :open
 }
 
 test "the first row that passes wins" {
-  doors = Table.new(door_rows)
-  expect doors.next(:closed, :press_open, _ => true) == :open
-  expect doors.next(:closed, :press_open, check => check == :override_key) == :jammed
+  expect door_table.next(:closed, :press_open, _ => true) == :open
+  expect door_table.next(:closed, :press_open, check => check == :override_key) == :jammed
 }
 
 test "a last row with no guard is a fallback" {
-  doors = Table.new(door_rows)
-  expect doors.next(:closing, :shut, _ => true) == :closed
-  expect doors.next(:closing, :shut, _ => false) == :open
+  expect door_table.next(:closing, :shut, _ => true) == :closed
+  expect door_table.next(:closing, :shut, _ => false) == :open
 }
 
 test "a row with no guard hides the rows after it" {
@@ -38,25 +36,23 @@ test "a row with no guard hides the rows after it" {
 }
 
 test "no guard is judged after the winning row, or for another event" {
-  doors = Table.new(door_rows)
-  to = doors.next(:closed, :press_open, check => check == :at_floor or panic("judged {check}"))
+  to = door_table.next(:closed, :press_open, check => check == :at_floor or panic("judged {check}"))
   expect to == :open
 }
 
 test "a refusal says that no row applies" {
-  doors = Table.new(door_rows)
-  expect doors.next(:open, :shut, _ => true) fails Refusal {
+  expect door_table.next(:open, :shut, _ => true) fails Refusal {
     state: :open,
     event: :shut,
     reason: :no_row,
   }
 
-  expect doors.next(:jammed, :timer, _ => true) fails Refusal { reason: :no_row, .. }
+  expect door_table.next(:jammed, :timer, _ => true) fails Refusal { reason: :no_row, .. }
   expect Table<Int, Int, Int>.new([]).next(0, 0, _ => true) fails Refusal { reason: :no_row, .. }
 }
 
 test "a refusal names every guard that failed, in the table's order" {
-  expect Table.new(door_rows).next(:closed, :press_open, _ => false) fails Refusal {
+  expect door_table.next(:closed, :press_open, _ => false) fails Refusal {
     state: :closed,
     event: :press_open,
     reason: :guards_failed([:at_floor, :override_key]),
@@ -72,7 +68,7 @@ test "a refusal reads as a sentence" {
 }
 
 test "a machine follows its table" {
-  var doors = Machine.new(Table.new(door_rows), :closed)
+  var doors = Machine.new(Frozen.of(door_table), :closed)
   doors.send(:press_open, check => check == :at_floor)
   expect doors.state == :open
   doors.send(:timer, _ => true)
@@ -81,7 +77,7 @@ test "a machine follows its table" {
 }
 
 test "a refused event changes nothing, and can be sent again" {
-  var doors = Machine.new(Table.new(door_rows), :open)
+  var doors = Machine.new(Frozen.of(door_table), :open)
   expect doors.send(:shut, _ => true) fails Refusal { reason: :no_row, .. }
   expect doors.send(:timer, _ => false) fails Refusal {
     reason: :guards_failed([:doorway_clear]),
@@ -94,7 +90,7 @@ test "a refused event changes nothing, and can be sent again" {
 }
 
 test "machines that share a table move apart" {
-  table = Table.new(door_rows)
+  table = Frozen.of(door_table)
   var front = Machine.new(table, :closed)
   rear = Machine.new(table, :closed)
   front.send(:press_open, _ => true)
@@ -102,22 +98,22 @@ test "machines that share a table move apart" {
 }
 
 test "what's permitted depends on the context" {
-  doors = Machine.new(Table.new(door_rows), :closed)
+  doors = Machine.new(Frozen.of(door_table), :closed)
   expect doors.permitted(_ => false) == []
   expect doors.permitted(check => check == :override_key) == [:press_open]
   expect doors.permitted(_ => true) == [:press_open]
 }
 
 test "permitted events are in the order of their first rows, even if those fail" {
-  expect Table.new(door_rows).permitted(:closing, _ => false) == [:shut, :press_open]
+  expect door_table.permitted(:closing, _ => false) == [:shut, :press_open]
 }
 
 test "a state with no rows permits nothing" {
-  expect Table.new(door_rows).permitted(:jammed, _ => true) == []
+  expect door_table.permitted(:jammed, _ => true) == []
 }
 
 test "an audit tells pairs with no row from pairs with only guarded rows" {
-  audit = Table.new(door_rows).audit(Door.all, Signal.all)
+  audit = door_table.audit(Door.all, Signal.all)
   expect audit.unhandled == [
     (:closed, :timer),
     (:closed, :shut),
@@ -134,15 +130,14 @@ test "an audit tells pairs with no row from pairs with only guarded rows" {
 }
 
 test "an audit covers only what it's given, and reports a repeated pair once" {
-  doors = Table.new(door_rows)
-  expect doors.audit([:open, :open], [:shut, :timer, :shut])
+  expect door_table.audit([:open, :open], [:shut, :timer, :shut])
     == Audit { unhandled: [(:open, :shut)], guarded_only: [(:open, :timer)] }
-  expect doors.audit([], Signal.all) == Audit { unhandled: [], guarded_only: [] }
-  expect doors.audit(Door.all, []) == Audit { unhandled: [], guarded_only: [] }
+  expect door_table.audit([], Signal.all) == Audit { unhandled: [], guarded_only: [] }
+  expect door_table.audit(Door.all, []) == Audit { unhandled: [], guarded_only: [] }
 }
 
 test "an audit can be printed" {
-  audit = Table.new(door_rows).audit([:open], [:timer, :shut])
+  audit = door_table.audit([:open], [:timer, :shut])
   expect "{audit}" == "unhandled: [(open, shut)], guarded only: [(open, timer)]"
 }
 
@@ -190,7 +185,7 @@ test "the index agrees with reading every row" (rows: List<SmallRow>, passing: L
 data Step { event: Small, passing: List<Small> }
 
 test "a run of events agrees with reading every row" (rows: List<SmallRow>, steps: List<Step>) {
-  var machine = Machine.new(Table.new(rows), 0), state: Small = 0
+  var machine = Machine.new(Frozen.of(Table.new(rows)), 0), state: Small = 0
   for step in steps {
     match scan(rows, state, step.event, step.passing) {
       :moved(to) => {
@@ -212,7 +207,7 @@ test "the permitted events are those that can be sent, in order" (
   state: Small,
   passing: List<Small>,
 ) {
-  machine = Machine.new(Table.new(rows), state)
+  machine = Machine.new(Frozen.of(Table.new(rows)), state)
   var accepted = List<Small>()
   for row in rows {
     if row.from != state { continue }
