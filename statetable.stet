@@ -46,8 +46,8 @@ pub type Table<State: Key + Copy + Owned, Event: Key + Copy + Owned, Guard: Copy
     identical(look_up(@index, state, event), rows_for(@rows, state, event))
   }
 
-// Any list of rows makes a table. Their order only matters among those that have the same state and
-// event, where the first that passes wins.
+// Any list of rows makes a table. Of those that have the same state and event, the first that
+// passes wins, so one with no guard hides any that come after it.
 pub fn Table.new(rows: [Row<State, Event, Guard>]) -> Table<State, Event, Guard> {
   claim identical(result.rows[..], rows)
 
