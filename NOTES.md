@@ -11,3 +11,8 @@
 4. A refusal tells me the truth: either no row applies, or these are all the guards that failed.
 5. An event is listed as permitted exactly when sending it in the same context would succeed.
 6. The audit finds every pair that has no row and, apart from those, every pair that has only guarded rows. It reports nothing else.
+
+## Other rules
+- A guard that's on several rows for the same state and event is judged, and named in a refusal, once for each row.
+- An audit ignores rows whose state or event isn't in the lists that it's given.
+- A state with no rows is allowed, even as a starting state. It refuses every event.

@@ -1,3 +1,77 @@
 # statetable
 
-A flat state machine for Stet programs, declared as a transition table.
+A flat state machine for Stet programs. You declare it as rows of state, event, optional guard and next state. It takes events, says which are permitted now, gives a reason for every refusal, and audits the table for gaps.
+
+Add it to your program with `stet add DIR local/statetable`, where DIR is this folder.
+
+```stet
+import local/statetable { Machine, Row, Table }
+
+type Door = closed | open
+type Button = press_open | press_close
+type Check = at_floor
+
+const door_table = Table<Door, Button, Check>.new([
+  Row { from: :closed, event: :press_open, guard: :at_floor, to: :open },
+  Row { from: :open, event: :press_close, to: :closed },
+])
+
+data Lift { is_moving: Bool }
+
+fn Lift.passes(self, check: Check) -> Bool {
+  match check {
+    :at_floor => not @is_moving
+  }
+}
+
+fn main() {
+  var doors = Machine.new(Frozen.of(door_table), :closed)
+  var lift = Lift { is_moving: true }
+
+  // press_open was refused in state closed: these guards failed: [at_floor]
+  doors.send(:press_open, check => lift.passes(check)) catch refusal { Console.print("{refusal}") }
+
+  lift.is_moving = false
+  Console.print("{doors.permitted(check => lift.passes(check))}")  // [press_open]
+  doors.send(:press_open, check => lift.passes(check))
+  Console.print("{doors.state}")  // open
+
+  audit = door_table.audit(Door.all, Button.all)
+  Console.print("{audit.unhandled}")  // [(closed, press_close), (open, press_open)]
+  Console.print("{audit.guarded_only}")  // [(closed, press_open)]
+}
+```
+
+demo/main.stet is a longer example, of an order system.
+
+## Calls
+
+| Call | What it does |
+|-|-|
+| `Table.new(rows)` | Indexes the rows. The table never changes, and `table.rows` gives them back. |
+| `Machine.new(Frozen.of(table), state)` | Starts a machine in any state. Give many machines the same `Frozen` value, and they share one table. |
+| `machine.state` | The current state. |
+| `machine.send(event, passes)` | Takes the event, or fails with a `Refusal` and changes nothing. |
+| `machine.permitted(passes)` | Lists the events that `send` would accept, in the order in which the state's rows first name them. |
+| `table.next(state, event, passes)`, `table.permitted(state, passes)` | The same for a state that you keep yourself, such as in a database. `next` returns the new state. |
+| `table.audit(states, events)` | Lists the pairs with no row in `unhandled`, and those with only guarded rows in `guarded_only`. Each is listed once, in the order of `states` and then of `events`. |
+
+- **If several rows pass, the one that was declared first wins,** and no guard is judged after it. A row with no guard always passes, so put it last as a fallback. Rows after it for the same state and event are never taken.
+- **A `Refusal`** has the `state`, the `event` and a `reason`. That's `:no_row`, or `:guards_failed(guards)` with the guard of each row for that state and event, in the table's order.
+- **`passes` judges one guard** against whatever context it captures. The compiler doesn't let it use ports or change anything, so read the clock or the database before the call.
+- **States and events** are any values that can key a Map, such as variants, numbers, Text, tuples and records. Guards may hold floats too. If a table has no guards, use Text as their type and pass `_ => true`.
+
+Finding the rows for a state and an event takes two hash lookups, however large the table is.
+
+## What's proved
+
+- An event is accepted exactly when some declared row for it and the current state has no guard, or a guard that passes. The machine then moves to the next state of the first such row.
+- A refused event changes nothing.
+- A refusal names the state and the event. It says `:no_row` only if they have no row, and otherwise lists all of their rows' guards in order, each of which failed.
+- An event is listed as permitted, once, exactly when sending it in the same context would succeed.
+- An audit's two lists have exactly the given pairs that have no row, and those that have only guarded rows. A given pair that's in neither is accepted in every context.
+- The package's own code doesn't panic.
+
+The proofs cover every table, for Int states, Text events and Int guards with any set of them passing (proved.stet), and for the demo's types. Other types run the same generic code.
+
+These are only tested: the order of permitted events, the order of an audit's pairs and that none is repeated, that no guard is judged after the winning row, the printed messages, and a table of half a million rows. Generated tables are also compared with a plain version that reads every row.
