@@ -105,6 +105,12 @@ pub fn Table.permitted(
   by_event = @index.get(state) else return []
   var events = List<Event>()
   for event, rows in by_event {
+    // The list holds each visited event that can be taken, once.
+    invariant has_no_repeats(events)
+    invariant every e: Event {
+      events.has(e) == (not _rest.has(e) and can_take(@rows, state, e, passes))
+    }
+
     if rows.any(row => row.is_open(passes)) { events.push(event) }
   }
 
