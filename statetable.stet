@@ -165,6 +165,12 @@ pub type Machine<State: Key + Copy + Owned, Event: Key + Copy + Owned, Guard: Co
   pub readonly table: Frozen<Table<State, Event, Guard>>,
   pub readonly state: State,
 }
+  // No method, even one that's added later, swaps the table or makes a move that no row declares.
+  claim every method {
+    identical(@table, old @table)
+      and (@state == old @state
+        or any row in @table.rows { row.from == old @state and row.to == @state })
+  }
 
 // Starts a machine in any state, such as one that was saved earlier. Machines that are given the
 // same `Frozen.of(table)` share its memory.

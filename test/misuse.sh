@@ -55,4 +55,14 @@ do
   refused effect-not-allowed "${call}_ => Sensor.is_clear())"
 done
 
+# A caller can read a machine's state and table, but can't set them.
+accepted 'count = machine.state + machine.table.rows.size'
+refused private-field 'machine.state = 1'
+refused private-field 'machine.table = Frozen.of(table)'
+
+# A table never changes, or its index would no longer match its rows.
+accepted 'count = table.rows.size'
+refused private-field 'table.rows.clear()'
+refused private-field 'table.index.clear()'
+
 exit $status
