@@ -237,3 +237,61 @@ test "an audit lists what's refused when every guard fails" (
 
   expect Table.new(rows).audit(states, events) == expected
 }
+
+// Gives each guarded row its own position as its guard, so that a judge can tell the rows apart.
+fn numbered(rows: [SmallRow]) -> List<Row<Small, Small, Int>> {
+  List.filled_by(rows.size, at => {
+    row = rows[at]
+    Row { from: row.from, event: row.event, guard: row.guard.map(_ => Int(at)), to: row.to }
+  })
+}
+
+// A judge can't keep a record of its calls, so this one panics if it's asked out of turn: about
+// another state or event, or about a row that comes after one that passed.
+fn judge_in_turn(at: Int, rows: [SmallRow], state: Small, event: Small, passing: [Small]) -> Bool {
+  row = rows[at]
+  if row.from != state or row.event != event { panic("judged row {at}, which doesn't apply") }
+  if scan(rows[..at], state, event, passing) is :moved(_) {
+    panic("judged row {at} after a winner")
+  }
+
+  row.guard is some(guard) and passing.has(guard)
+}
+
+test "taking an event judges only its own guards, up to the winning row" (
+  rows: List<SmallRow>,
+  passing: List<Small>,
+) {
+  table = Frozen.of(Table.new(numbered(rows)))
+  for state in 0..=2 {
+    for event in 0..=2 {
+      var machine = Machine.new(table, state)
+      machine.send(event, at => judge_in_turn(at, rows, state, event, passing)) catch _ {}
+      next = table.next(
+        state,
+        event,
+        at => judge_in_turn(at, rows, state, event, passing),
+      ) catch _ {
+        state
+      }
+
+      expected = if scan(rows, state, event, passing) is :moved(to) { to } else { state }
+      expect machine.state == expected and next == expected
+    }
+  }
+}
+
+test "listing events judges only the state's guards, up to each event's winning row" (
+  rows: List<SmallRow>,
+  passing: List<Small>,
+) {
+  table = Frozen.of(Table.new(numbered(rows)))
+  for state in 0..=2 {
+    machine = Machine.new(table, state)
+    expected = Table.new(rows).permitted(state, guard => passing.has(guard))
+    expect machine.permitted(at => judge_in_turn(at, rows, state, rows[at].event, passing))
+      == expected
+    expect table.permitted(state, at => judge_in_turn(at, rows, state, rows[at].event, passing))
+      == expected
+  }
+}
