@@ -1,3 +1,5 @@
+import random
+
 // A lift's doors.
 type Door = closed | open | closing | jammed
 type Signal = press_open | timer | shut
@@ -294,4 +296,54 @@ test "listing events judges only the state's guards, up to each event's winning 
     expect table.permitted(state, at => judge_in_turn(at, rows, state, rows[at].event, passing))
       == expected
   }
+}
+
+// Order needs more values than Small has. These are drawn from 40, unsorted and with repeats.
+const wide_count = 40
+
+fn draw_values(edit rng: random.Rng, count: Size) -> List<Int> {
+  List.filled_by(count, _ => rng.below(wide_count))
+}
+
+fn draw_rows(edit rng: random.Rng) -> List<Row<Int, Int, Bool>> {
+  List.filled_by(1000, _ => Row {
+    from: rng.below(wide_count),
+    event: rng.below(wide_count),
+    guard: if rng.below(3) == 0 { none } else { some(rng.below(2) == 0) },
+    to: 0,
+  })
+}
+
+test "many permitted events keep the order of their first rows" (seed: u64) {
+  var rng = random.new(seed)
+  rows = draw_rows(edit rng)
+  state = rng.below(wide_count)
+  own_rows = rows.filter(row => row.from == state)
+  var expected = List<Int>()
+  for row in own_rows { expected.push_unique(row.event) }
+  expected.retain(event => own_rows.any(row => row.event == event and row.guard != false))
+
+  machine = Machine.new(Frozen.of(Table.new(rows)), state)
+  expect machine.permitted(guard => guard) == expected
+  expect machine.table.permitted(state, guard => guard) == expected
+}
+
+test "an audit of many states and events keeps their order, and repeats no pair" (seed: u64) {
+  var rng = random.new(seed)
+  rows = draw_rows(edit rng)
+  states = draw_values(edit rng, 20)
+  events = draw_values(edit rng, 30)
+  var expected = Audit<Int, Int> { unhandled: [], guarded_only: [] }
+  for state in states {
+    own_rows = rows.filter(row => row.from == state)
+    for event in events {
+      if not own_rows.any(row => row.event == event) {
+        expected.unhandled.push_unique((state, event))
+      } else if not own_rows.any(row => row.event == event and row.guard is none) {
+        expected.guarded_only.push_unique((state, event))
+      }
+    }
+  }
+
+  expect Table.new(rows).audit(states, events) == expected
 }
