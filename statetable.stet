@@ -6,6 +6,8 @@
 
 pub module
 
+part proofs/statetable
+
 must not panic
 
 // In the state `from`, `event` leads to the state `to`, if there's no guard or the guard passes.
@@ -134,12 +136,18 @@ pub Audit<State: Shown, Event: Shown> is Shown {
 // order of `states` and then of `events`.
 pub fn Table.audit(self, states: [State], events: [Event]) -> Audit<State, Event> {
   claim result.covers(@rows, (state, event) => states.has(state) and events.has(event))
+  claim pairs_follow(result.unhandled, states, events)
+  claim pairs_follow(result.guarded_only, states, events)
 
   var audit = Audit<State, Event> { unhandled: [], guarded_only: [] }
   distinct_states = Set.of(states).keys()
   distinct_events = Set.of(events).keys()
+  proof set_keeps_order(states)
+  proof set_keeps_order(events)
   for i, state in distinct_states {
     invariant audit.covers(@rows, (s, e) => distinct_states[..i].has(s) and distinct_events.has(e))
+    invariant pairs_follow(audit.unhandled, states, events)
+    invariant pairs_follow(audit.guarded_only, states, events)
 
     for j, event in distinct_events {
       invariant audit.covers(
@@ -148,6 +156,15 @@ pub fn Table.audit(self, states: [State], events: [Event]) -> Audit<State, Event
           or (s == state and distinct_events[..j].has(e)),
       )
 
+      invariant pairs_follow(audit.unhandled, states, events)
+      invariant pairs_follow(audit.guarded_only, states, events)
+
+      proof next_pair_follows(
+        audit.unhandled, states, events, distinct_states, distinct_events, i, j,
+      )
+      proof next_pair_follows(
+        audit.guarded_only, states, events, distinct_states, distinct_events, i, j,
+      )
       rows = look_up(@index, state, event)
       if rows.is_empty() {
         audit.unhandled.push((state, event))
@@ -292,5 +309,33 @@ pub spec fn Audit.covers<State: Key + Copy, Event: Key + Copy, Guard: Copy>(
 pub spec fn has_no_repeats<T: Equal>(items: [T]) -> Bool {
   every i in 0..items.size {
     every j in 0..i { items[i] != items[j] }
+  }
+}
+
+// Both are in `order`, and `a` first appears before `b` does. So they differ.
+pub spec fn comes_before<T: Key + Copy>(a: T, b: T, order: [T]) -> Bool {
+  order.find(a) is some(i) and order.find(b) is some(j) and i < j
+}
+
+// The items are in the order in which they first appear in `order`, and none is repeated.
+pub spec fn follows<T: Key + Copy>(items: [T], order: [T]) -> Bool {
+  opaque
+  every j in 0..items.size {
+    every i in 0..j { comes_before(items[i], items[j], order) }
+  }
+}
+
+// The pairs are in the order of `states` and then of `events`, and none is repeated.
+pub spec fn pairs_follow<State: Key + Copy, Event: Key + Copy>(
+  pairs: [(State, Event)],
+  states: [State],
+  events: [Event],
+) -> Bool {
+  opaque
+  every j in 0..pairs.size {
+    every i in 0..j {
+      comes_before(pairs[i].0, pairs[j].0, states)
+        or (pairs[i].0 == pairs[j].0 and comes_before(pairs[i].1, pairs[j].1, events))
+    }
   }
 }
