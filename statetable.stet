@@ -48,6 +48,8 @@ pub type Table<State: Key + Copy + Owned, Event: Key + Copy + Owned, Guard: Copy
     identical(look_up(@index, state, event), rows_for(@rows, state, event))
   }
 
+  claim every state: State { indexed_events(@index, state) == events_of(@rows, state) }
+
 // Any list of rows makes a table. Of those that have the same state and event, the first that
 // passes wins, so one with no guard hides any that come after it.
 pub fn Table.new(rows: [Row<State, Event, Guard>]) -> Table<State, Event, Guard> {
@@ -58,6 +60,8 @@ pub fn Table.new(rows: [Row<State, Event, Guard>]) -> Table<State, Event, Guard>
     invariant every state: State, event: Event {
       identical(look_up(index, state, event), rows_for(rows[..at], state, event))
     }
+
+    invariant every state: State { indexed_events(index, state) == events_of(rows[..at], state) }
 
     index.get_or_insert(row.from, Map()).get_or_insert(row.event, []).push(row)
   }
@@ -103,16 +107,21 @@ pub fn Table.permitted(
 ) -> List<Event> {
   claim every event: Event { result.has(event) == can_take(@rows, state, event, passes) }
   claim has_no_repeats(result)
+  claim result == events_of(@rows, state).filter(event => can_take(@rows, state, event, passes))
 
   by_event = @index.get(state) else return []
   var events = List<Event>()
+  spec var visited = 0
   for event, rows in by_event {
-    // The list holds each visited event that can be taken, once.
-    invariant has_no_repeats(events)
-    invariant every e: Event {
-      events.has(e) == (not _rest.has(e) and can_take(@rows, state, e, passes))
-    }
+    // The list holds the visited events that can be taken, in order.
+    invariant visited == by_event.size - _rest.size()
+    invariant events
+      == events_of(@rows, state)[..visited].filter(e => can_take(@rows, state, e, passes))
 
+    prove event == events_of(@rows, state)[visited]
+    prove identical(rows[..], rows_for(@rows, state, event))
+    prove rows.any(row => row.is_open(passes)) == can_take(@rows, state, event, passes)
+    spec visited += 1
     if rows.any(row => row.is_open(passes)) { events.push(event) }
   }
 
@@ -219,6 +228,8 @@ pub fn Machine.permitted(self, passes: pure fn(Guard) -> Bool uses nothing) -> L
   }
 
   claim has_no_repeats(result)
+  claim result
+    == events_of(@table.rows, @state).filter(event => can_take(@table.rows, @state, event, passes))
 
   @table.permitted(@state, passes)
 }
@@ -237,6 +248,13 @@ fn look_up<State: Key, Event: Key, Guard>(
   rows
 }
 
+spec fn indexed_events<State: Key, Event: Key + Copy, Guard>(
+  index: RowIndex<State, Event, Guard>,
+  state: State,
+) -> [Event] {
+  if index.get(state) is some(by_event) { by_event.keys() } else { [] }
+}
+
 // The claims above are written in terms of these definitions, which are never compiled. They read
 // only the rows as they were declared, and share nothing with the code that they judge.
 
@@ -246,6 +264,21 @@ pub spec fn rows_for<State: Key + Copy, Event: Key + Copy, Guard: Copy>(
   event: Event,
 ) -> [Row<State, Event, Guard>] {
   rows.filter(row => row.from == state and row.event == event)
+}
+
+// The events that a state's rows name, once each, in the order in which they first do.
+pub spec fn events_of<State: Key + Copy, Event: Key + Copy, Guard: Copy>(
+  rows: [Row<State, Event, Guard>],
+  state: State,
+) -> [Event] {
+  claim has_no_repeats(result)
+  claim every row in rows {
+    if row.from == state { result.has(row.event) }
+  }
+
+  last = rows.last() else return []
+  earlier = events_of(rows[..rows.size - 1], state)
+  if last.from == state and not earlier.has(last.event) { earlier + [last.event] } else { earlier }
 }
 
 pub spec fn Row.is_blocked(self, passes: fn(Guard) -> Bool) -> Bool {
