@@ -2,6 +2,13 @@
 // function is proved for the types and closures that it's given, so these calls supply some.
 import ./statetable { Machine, Row, Table, rows_for }
 
+// The proofs below assume that a table's index matches its rows, so that's proved for their types.
+pub fn new(rows: [Row<Int, Text, Int>], state: Int) -> Machine<Int, Text, Int> {
+  claim identical(result.table.rows[..], rows) and result.state == state
+
+  Machine.new(Frozen.of(Table.new(rows)), state)
+}
+
 // Any context comes down to the set of guards that pass in it.
 pub fn next(table: Table<Int, Text, Int>, state: Int, event: Text, passing: Set<Int>) -> Int {
   table.next(state, event, guard => passing.has(guard))
