@@ -1,0 +1,29 @@
+// A send mustn't slow down as a table gains states, or as a state gains events. In large.stet each
+// is only a thousand, which is quick to search one by one. Here each is half a million.
+import statetable { Machine, Row, Table }
+
+const spoke_count = 500_000
+
+// The sends take under a second with hash lookups, and over a minute with a search.
+const time_limit = 20s
+
+data WrongState { spoke: Int }
+data TooSlow { spokes_done: Int }
+
+fn main() {
+  // State 0 is a hub, with an event for each other state. Event 0 leads back to it.
+  var rows = List<Row<Int, Int, Int>>()
+  for spoke in 1..=spoke_count {
+    rows.push(Row { from: 0, event: spoke, to: spoke })
+    rows.push(Row { from: spoke, event: 0, to: 0 })
+  }
+
+  var machine = Machine.new(Frozen.of(Table.new(rows)), 0)
+  start = Clock.monotonic()
+  for spoke in 1..=spoke_count {
+    machine.send(spoke, _ => true)
+    if machine.state != spoke { fail WrongState { spoke } }
+    machine.send(0, _ => true)
+    if Clock.monotonic() - start > time_limit { fail TooSlow { spokes_done: spoke } }
+  }
+}
