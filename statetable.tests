@@ -153,6 +153,36 @@ test "states may be tuples, and guards may hold numbers" {
   expect table.next(("floor", 1), "up", limit => limit is :below(kg) and 80.5 < kg) == ("floor", 2)
 }
 
+// The proofs don't cover these types, and a guard that's NaN doesn't equal itself.
+data Call { floor: Int, is_urgent: Bool }
+
+test "events may be records, and a repeated guard is named for each row, even if it's NaN" {
+  nan = 0.0 / 0.0
+  call = Call { floor: 2, is_urgent: false }
+  table = Table<Text, Call, F64>.new([
+    Row { from: "", event: call, guard: nan, to: "first" },
+    Row { from: "", event: call, guard: nan, to: "second" },
+  ])
+
+  var machine = Machine.new(Frozen.of(table), "")
+  expect machine.permitted(limit => limit > 0.0) == []
+  expect machine.send(call, limit => limit > 0.0) fails Refusal {
+    reason: :guards_failed(guards),
+    ..,
+  }
+    and guards.size == 2
+    and guards.all(guard => guard.is_nan())
+
+  urgent = Call { ..call, is_urgent: true }
+  expect machine.send(urgent, _ => true) fails Refusal { reason: :no_row, .. }
+  expect table.audit([""], [call, urgent])
+    == Audit { unhandled: [("", urgent)], guarded_only: [("", call)] }
+
+  expect machine.permitted(limit => limit.is_nan()) == [call]
+  machine.send(call, limit => limit.is_nan())
+  expect machine.state == "first"
+}
+
 // Generated tables have few values, so that their rows often share a state and an event.
 type Small = Int where 0 <= it <= 2
 type SmallRow = Row<Small, Small, Small>
