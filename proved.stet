@@ -1,6 +1,6 @@
 // This file is only here for its proofs, and the package's users can't import it. A generic
 // function is proved for the types and closures that it's given, so these calls supply some.
-import ./statetable { Machine, Row, Table, rows_for }
+import ./statetable { Machine, Row, Table, entries_match_rows, rows_for }
 
 // The proofs below assume that a table's index matches its rows, so that's proved for their types.
 pub fn new(rows: [Row<Int, Text, Int>], state: Int) -> Machine<Int, Text, Int> {
@@ -97,6 +97,7 @@ pub fn permitted_judges_in_turn(machine: Machine<Int, Text, Int>, passing: Set<I
     }
   }
 
+  proof entries_match_rows(machine.table, machine.state)
   machine.permitted(guard => judge(guard, passing))
 }
 
@@ -111,5 +112,6 @@ pub fn table_permitted_judges_in_turn(
     }
   }
 
+  proof entries_match_rows(table, state)
   table.permitted(state, guard => judge(guard, passing))
 }

@@ -23,3 +23,13 @@ proof fn next_pair_follows<State: Key + Copy, Event: Key + Copy>(
 
   claim pairs_follow(pairs + [(distinct_states[i], distinct_events[j])], states, events)
 }
+
+// Table's claim is about lookups. This says the same of the entries that a loop visits.
+internal proof fn entries_match_rows<State: Key + Copy + Owned, Event: Key + Copy + Owned, Guard: Copy + Owned>(
+  table: Table<State, Event, Guard>,
+  state: State,
+) {
+  claim if table.index.get(state) is some(by_event) {
+    every event, rows in by_event { identical(rows[..], rows_for(table.rows, state, event)) }
+  }
+}
