@@ -8,6 +8,7 @@ const spoke_count = 500_000
 const time_limit = 20s
 
 data WrongState { spoke: Int }
+data WrongList { call: Text }
 data TooSlow { spokes_done: Int }
 
 fn main() {
@@ -25,5 +26,13 @@ fn main() {
     if machine.state != spoke { fail WrongState { spoke } }
     machine.send(0, _ => true)
     if Clock.monotonic() - start > time_limit { fail TooSlow { spokes_done: spoke } }
+  }
+
+  // Long lists keep their order too.
+  spokes = List.filled_by(spoke_count, n => n + 1)
+  if machine.permitted(_ => true) != spokes { fail WrongList { call: "permitted" } }
+  events = spokes.reversed()
+  if machine.table.audit([0, 1], events).unhandled != events.map(event => (1, event)) {
+    fail WrongList { call: "audit" }
   }
 }
