@@ -11,6 +11,10 @@
 4. A refusal tells me the truth: either no row applies, or these are all the guards that failed.
 5. An event is listed as permitted exactly when sending it in the same context would succeed.
 6. The audit finds every pair that has no row and, apart from those, every pair that has only guarded rows. It reports nothing else.
+7. Taking an event judges no guard after the winning row, or for another state or event.
+8. The function that judges my guards can't have effects.
+9. Only `send` changes a machine's state, and nothing changes its table.
+10. Permitted events and an audit's pairs are listed once each, in the order that README.md gives.
 
 ## Other rules
 - A guard that's on several rows for the same state and event is judged, and named in a refusal, once for each row.

@@ -68,10 +68,25 @@ Finding the rows for a state and an event takes two hash lookups, however large 
 - An event is accepted exactly when some declared row for it and the current state has no guard, or a guard that passes. The machine then moves to the next state of the first such row.
 - A refused event changes nothing.
 - A refusal names the state and the event. It says `:no_row` only if they have no row, and otherwise lists all of their rows' guards in order, each of which failed.
-- An event is listed as permitted, once, exactly when sending it in the same context would succeed.
-- An audit's two lists have exactly the given pairs that have no row, and those that have only guarded rows. A given pair that's in neither is accepted in every context.
-- The package's own code doesn't panic.
+- An event is listed as permitted, once, exactly when sending it in the same context would succeed. The list is in the order in which the state's rows first name the events.
+- An audit's two lists have exactly the given pairs that have no row, and those that have only guarded rows. Each is listed once, in the order of the given states and then of the events. A given pair that's in neither is accepted in every context.
+- `send` and `next` judge no guard for another state or event, and none after the winning row. They call `passes` as many times as there are guarded rows up to and including that one. `permitted` judges only guards that sending some event would.
+- No method of a machine swaps its table, or moves it between two states that no row joins.
+- The package's own code doesn't panic. Your `passes` still can.
 
-The proofs cover every table, for Int states, Text events and Int guards with any set of them passing (proved.stet), and for the demo's types. Other types run the same generic code.
+The proofs cover every table, for Int states, Text events and Int guards with any set of them passing (proved.stet). Those about what each call returns or changes also cover the demo's types. Other types run the same generic code, but aren't proved.
 
-These are only tested: the order of permitted events, the order of an audit's pairs and that none is repeated, that no guard is judged after the winning row, the printed messages, and a table of half a million rows. Generated tables are also compared with a plain version that reads every row.
+## What the compiler enforces
+
+- `passes` can't use a port or change what it captures, in any of the four calls that take it. That `permitted` and `send` agree depends on this.
+- Your code can't set a machine's state or table, or a table's rows. It can replace a whole machine with a new one.
+
+test/misuse.sh checks that callers who try are refused.
+
+## What's only tested
+
+- The printed messages.
+- Other types, such as tuples for states, records for events and floats for guards, on a few examples.
+- Speed, and that machines share a table, on tables of up to a million rows (test/large.stet and test/wide.stet).
+
+Generated tables are also compared with a plain version that reads every row. No rule relies on a check at run time.
