@@ -85,6 +85,7 @@ test/misuse.sh checks that callers who try are refused.
 
 ## What's only tested
 
+- That the package has no call but `send` that can change a machine, and none that can change a table (test/only_send_edits.sh).
 - The printed messages.
 - Other types, such as tuples for states, records for events and floats for guards, on a few examples.
 - Speed, and that machines share a table, on tables of up to a million rows (test/large.stet and test/wide.stet).
