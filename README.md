@@ -59,6 +59,7 @@ demo/main.stet is a longer example, of an order system.
 - **If several rows pass, the one that was declared first wins,** and no guard is judged after it. A row with no guard always passes, so put it last as a fallback. Rows after it for the same state and event are never taken.
 - **A `Refusal`** has the `state`, the `event` and a `reason`. That's `:no_row`, or `:guards_failed(guards)` with the guard of each row for that state and event, in the table's order.
 - **`passes` judges one guard** against whatever context it captures. The compiler doesn't let it use ports or change anything, so read the clock or the database before the call.
+- **`send`'s `passes` can't read the machine that it's moving,** or the whole of a record that holds it. So `order.machine.send(event, check => order.passes(check))` doesn't compile. Capture only the record's other fields, or keep a plain state in it and call `table.next`.
 - **States and events** are any values that can key a Map, such as variants, numbers, Text, tuples and records. Guards may hold floats too. If a table has no guards, use Text as their type and pass `_ => true`.
 
 Finding the rows for a state and an event takes two hash lookups, however large the table is.

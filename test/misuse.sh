@@ -55,6 +55,10 @@ do
   refused effect-not-allowed "${call}_ => Sensor.is_clear())"
 done
 
+# Nor can it read the machine that's being moved, though it can read a value from before the call.
+accepted 'state = machine.state; machine.send(0, _ => state == 0)'
+refused edit-overlap 'machine.send(0, _ => machine.state == 0)'
+
 # A caller can read a machine's state and table, but can't set them.
 accepted 'count = machine.state + machine.table.rows.size'
 refused private-field 'machine.state = 1'
