@@ -25,7 +25,8 @@ fn Lift.passes(self, check: Check) -> Bool {
 }
 
 fn main() {
-  var doors = Machine.new(Frozen.of(door_table), :closed)
+  table = Frozen.of(door_table)  // This copies the table, so do it once for all of your machines.
+  var doors = Machine.new(table, :closed)
   var lift = Lift { is_moving: true }
 
   // press_open was refused in state closed: these guards failed: [at_floor]
@@ -49,7 +50,7 @@ demo/main.stet is a longer example, of an order system.
 | Call | What it does |
 |-|-|
 | `Table.new(rows)` | Indexes the rows. The table never changes, and `table.rows` gives them back. |
-| `Machine.new(Frozen.of(table), state)` | Starts a machine in any state. Give many machines the same `Frozen` value, and they share one table. |
+| `Machine.new(frozen_table, state)` | Starts a machine in any state. Call `Frozen.of(table)` once and give every machine that value, so that they share one table. Calling it for each machine gives each its own copy. |
 | `machine.state` | The current state. |
 | `machine.send(event, passes)` | Takes the event, or fails with a `Refusal` and changes nothing. |
 | `machine.permitted(passes)` | Lists the events that `send` would accept, in the order in which the state's rows first name them. |

@@ -39,7 +39,8 @@ fn attempt(edit machine: Machine<Status, Action, Check>, action: Action, order: 
 
 fn main() {
   var order = Order { cents: 250_000, is_in_stock: false }
-  var machine = Machine.new(Frozen.of(order_table), :placed)
+  table = Frozen.of(order_table)  // This copies the table, so every order should share it.
+  var machine = Machine.new(table, :placed)
   attempt(edit machine, :ship, order)
   attempt(edit machine, :pay, order)
   attempt(edit machine, :approve, order)
