@@ -1,8 +1,10 @@
 # Notes
 
 ## Open questions
-- SPEC.md asks for "comparable" values. States and events are taken to be values that can key a Map, which leaves out those that hold a float, a Map or a Set. Guards may hold them.
+- SPEC.md asks for "comparable" values. States and events are taken to be values that can key a Map, which leaves out those that hold a float, a Map or a Set. Guards may hold them. Such a state or event doesn't compile, even if it has `==`. Allowing it would mean searching the rows for every event.
 - SPEC.md doesn't say whether the function that judges guards may have effects. It may not, since one that read the clock or counted its calls could permit an event and then refuse it in the same context.
+- Should an audit report rows that name a state or an event that isn't in its lists? SPEC.md only asks for pairs, so it doesn't. A row that leads to "payed" where "paid" was meant gets a clean audit, and strands the machine in a state that refuses everything. A third list could name such rows, though it would also name those that lead to final states that were left out on purpose, as the demo's are.
+- Should a row that can never be taken be reported? One that comes after a row with no guard, for the same state and event, is accepted without a word by `Table.new` and by an audit. So a fallback that's put first silently turns off the guarded rows after it, such as the demo's review of large orders. An audit could list such rows, or `Table.new` could refuse them.
 
 ## Rules that must always hold
 1. The machine only moves along a row that I declared for its state and my event, and never past a guard that failed.
@@ -18,5 +20,4 @@
 
 ## Other rules
 - A guard that's on several rows for the same state and event is judged, and named in a refusal, once for each row.
-- An audit ignores rows whose state or event isn't in the lists that it's given.
 - A state with no rows is allowed, even as a starting state. It refuses every event.

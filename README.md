@@ -58,6 +58,7 @@ demo/main.stet is a longer example, of an order system.
 | `table.audit(states, events)` | Lists the pairs with no row in `unhandled`, and those with only guarded rows in `guarded_only`. Each is listed once, in the order of `states` and then of `events`. |
 
 - **If several rows pass, the one that was declared first wins,** and no guard is judged after it. A row with no guard always passes, so put it last as a fallback. Rows after it for the same state and event are never taken.
+- **An audit only looks for gaps among the pairs that you give it.** It doesn't report a row that can never be taken, or one that names a state or an event that isn't in your lists, such as a misspelled next state.
 - **A `Refusal`** has the `state`, the `event` and a `reason`. That's `:no_row`, or `:guards_failed(guards)` with the guard of each row for that state and event, in the table's order.
 - **`passes` judges one guard** against whatever context it captures. The compiler doesn't let it use ports or change anything, so read the clock or the database before the call.
 - **`send`'s `passes` can't read the machine that it's moving,** or the whole of a record that holds it. So `order.machine.send(event, check => order.passes(check))` doesn't compile. Capture only the record's other fields, or keep a plain state in it and call `table.next`.

@@ -138,6 +138,18 @@ test "an audit covers only what it's given, and reports a repeated pair once" {
   expect door_table.audit(Door.all, []) == Audit { unhandled: [], guarded_only: [] }
 }
 
+// NOTES.md asks the owner whether it should report these.
+test "an audit doesn't report a hidden row, or a next state that isn't listed" {
+  table = Table<Text, Text, Text>.new([
+    Row { from: "placed", event: "pay", to: "payed" },
+    Row { from: "placed", event: "pay", guard: "large", to: "paid" },
+    Row { from: "paid", event: "pay", to: "paid" },
+  ])
+
+  expect table.audit(["placed", "paid"], ["pay"]) == Audit { unhandled: [], guarded_only: [] }
+  expect table.next("placed", "pay", _ => true) == "payed"
+}
+
 test "an audit can be printed" {
   audit = door_table.audit([:open], [:timer, :shut])
   expect "{audit}" == "unhandled: [(open, shut)], guarded only: [(open, timer)]"
