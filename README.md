@@ -55,10 +55,11 @@ demo/main.stet is a longer example, of an order system.
 | `machine.send(event, passes)` | Takes the event, or fails with a `Refusal` and changes nothing. |
 | `machine.permitted(passes)` | Lists the events that `send` would accept, in the order in which the state's rows first name them. |
 | `table.next(state, event, passes)`, `table.permitted(state, passes)` | The same for a state that you keep yourself, such as in a database. `next` returns the new state. |
-| `table.audit(states, events)` | Lists the pairs with no row in `unhandled`, and those with only guarded rows in `guarded_only`. Each is listed once, in the order of `states` and then of `events`. |
+| `table.audit(states, events)` | Lists the pairs with no row in `unhandled`, and those with only guarded rows in `guarded_only`. Each is listed once, in the order of `states` and then of `events`. It also lists rows, in `unlisted`. |
 
 - **If several rows pass, the one that was declared first wins,** and no guard is judged after it. A row with no guard always passes, so put it last as a fallback. Rows after it for the same state and event are never taken.
-- **An audit only looks for gaps among the pairs that you give it.** It doesn't report a row that can never be taken, or one that names a state or an event that isn't in your lists, such as a misspelled next state.
+- **Give an audit all of your states and events.** `unlisted` has each row whose state, event or next state isn't in your lists, and `is_from_unlisted`, `is_event_unlisted` and `is_to_unlisted` say which. A final state that you left out on purpose is reported just like a misspelled one.
+- **A reported row** has its `position` in `table.rows`, counted from 0, and its `from`, `event` and `to`. Each list of rows is in the table's order, and names a row at most once.
 - **A `Refusal`** has the `state`, the `event` and a `reason`. That's `:no_row`, or `:guards_failed(guards)` with the guard of each row for that state and event, in the table's order.
 - **`passes` judges one guard** against whatever context it captures. The compiler doesn't let it use ports or change anything, so read the clock or the database before the call.
 - **`send`'s `passes` can't read the machine that it's moving,** or the whole of a record that holds it. So `order.machine.send(event, check => order.passes(check))` doesn't compile. Capture only the record's other fields, or keep a plain state in it and call `table.next`.

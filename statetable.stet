@@ -128,13 +128,27 @@ pub fn Table.permitted(
   events
 }
 
-// The gaps in a table. No pair is in both lists.
+// The gaps and slips in a table. No pair is in both lists of pairs.
 pub data Audit<State, Event> {
   // These have no row, so they're always refused.
   unhandled: List<(State, Event)>,
   // These have rows, but every one has a guard. They're refused whenever all of those fail, and an
   // audit can't tell whether that can happen.
   guarded_only: List<(State, Event)>,
+  // These rows name a state or an event that the audit wasn't given.
+  unlisted: List<UnlistedRow<State, Event>> = [],
+}
+
+// `position` is the row's place in the table's rows, from 0. Its guard is left out, so that an
+// audit can be compared and printed even if guards can't.
+pub data UnlistedRow<State, Event> {
+  position: Int,
+  from: State,
+  event: Event,
+  to: State,
+  is_from_unlisted: Bool = false,
+  is_event_unlisted: Bool = false,
+  is_to_unlisted: Bool = false,
 }
 
 pub Audit<State: Shown, Event: Shown> is Shown {
@@ -142,13 +156,19 @@ pub Audit<State: Shown, Event: Shown> is Shown {
 }
 
 // Looks at every pair of one of `states` and one of `events`. Pairs are reported once each, in the
-// order of `states` and then of `events`.
+// order of `states` and then of `events`. Rows are reported from the whole table, in its order, so
+// the lists should be complete.
 pub fn Table.audit(self, states: [State], events: [Event]) -> Audit<State, Event> {
   claim result.covers(@rows, (state, event) => states.has(state) and events.has(event))
   claim pairs_follow(result.unhandled, states, events)
   claim pairs_follow(result.guarded_only, states, events)
 
-  var audit = Audit<State, Event> { unhandled: [], guarded_only: [] }
+  var audit = Audit<State, Event> {
+    unhandled: [],
+    guarded_only: [],
+    unlisted: unlisted_rows(@rows, states, events),
+  }
+
   distinct_states = Set.of(states).keys()
   distinct_events = Set.of(events).keys()
   proof set_keeps_order(states)
@@ -184,6 +204,34 @@ pub fn Table.audit(self, states: [State], events: [Event]) -> Audit<State, Event
   }
 
   audit
+}
+
+fn unlisted_rows<State: Key + Copy, Event: Key + Copy, Guard: Copy>(
+  rows: [Row<State, Event, Guard>],
+  states: [State],
+  events: [Event],
+) -> List<UnlistedRow<State, Event>> {
+  listed_states = Set.of(states)
+  listed_events = Set.of(events)
+  var unlisted = List<UnlistedRow<State, Event>>()
+  for position, row in rows {
+    is_from_unlisted = not listed_states.has(row.from)
+    is_event_unlisted = not listed_events.has(row.event)
+    is_to_unlisted = not listed_states.has(row.to)
+    if is_from_unlisted or is_event_unlisted or is_to_unlisted {
+      unlisted.push(UnlistedRow {
+        position,
+        from: row.from,
+        event: row.event,
+        to: row.to,
+        is_from_unlisted,
+        is_event_unlisted,
+        is_to_unlisted,
+      })
+    }
+  }
+
+  unlisted
 }
 
 // A table and a current state. Only `send` changes the state.

@@ -131,23 +131,51 @@ test "an audit tells pairs with no row from pairs with only guarded rows" {
   expect audit.guarded_only == [(:closed, :press_open), (:open, :timer)]
 }
 
-test "an audit covers only what it's given, and reports a repeated pair once" {
-  expect door_table.audit([:open, :open], [:shut, :timer, :shut])
-    == Audit { unhandled: [(:open, :shut)], guarded_only: [(:open, :timer)] }
-  expect door_table.audit([], Signal.all) == Audit { unhandled: [], guarded_only: [] }
-  expect door_table.audit(Door.all, []) == Audit { unhandled: [], guarded_only: [] }
+test "an audit covers only the pairs that it's given, and reports a repeated pair once" {
+  audit = door_table.audit([:open, :open], [:shut, :timer, :shut])
+  expect audit.unhandled == [(:open, :shut)] and audit.guarded_only == [(:open, :timer)]
+
+  for empty in [door_table.audit([], Signal.all), door_table.audit(Door.all, [])] {
+    expect empty.unhandled == [] and empty.guarded_only == []
+    expect empty.unlisted.map(row => row.position) == [0, 1, 2, 3, 4, 5]
+  }
 }
 
-// NOTES.md asks the owner whether it should report these.
-test "an audit doesn't report a hidden row, or a next state that isn't listed" {
+test "an audit reports a next state that isn't listed" {
   table = Table<Text, Text, Text>.new([
     Row { from: "placed", event: "pay", to: "payed" },
     Row { from: "placed", event: "pay", guard: "large", to: "paid" },
     Row { from: "paid", event: "pay", to: "paid" },
   ])
 
-  expect table.audit(["placed", "paid"], ["pay"]) == Audit { unhandled: [], guarded_only: [] }
+  expect table.audit(["placed", "paid"], ["pay"]) == Audit {
+    unhandled: [],
+    guarded_only: [],
+    unlisted: [
+      UnlistedRow { position: 0, from: "placed", event: "pay", to: "payed", is_to_unlisted: true },
+    ],
+  }
+
   expect table.next("placed", "pay", _ => true) == "payed"
+}
+
+test "a row with two misspelled names is reported once, for both" {
+  table = Table<Text, Text, Text>.new([Row { from: "plaecd", event: "pya", to: "paid" }])
+  audit = table.audit(["placed", "paid", "placed"], ["pay"])
+  expect audit == Audit {
+    unhandled: [("placed", "pay"), ("paid", "pay")],
+    guarded_only: [],
+    unlisted: [
+      UnlistedRow {
+        position: 0,
+        from: "plaecd",
+        event: "pya",
+        to: "paid",
+        is_from_unlisted: true,
+        is_event_unlisted: true,
+      },
+    ],
+  }
 }
 
 test "an audit can be printed" {
@@ -187,8 +215,14 @@ test "events may be records, and a repeated guard is named for each row, even if
 
   urgent = Call { ..call, is_urgent: true }
   expect machine.send(urgent, _ => true) fails Refusal { reason: :no_row, .. }
-  expect table.audit([""], [call, urgent])
-    == Audit { unhandled: [("", urgent)], guarded_only: [("", call)] }
+  expect table.audit([""], [call, urgent]) == Audit<Text, Call> {
+    unhandled: [("", urgent)],
+    guarded_only: [("", call)],
+    unlisted: [
+      UnlistedRow { position: 0, from: "", event: call, to: "first", is_to_unlisted: true },
+      UnlistedRow { position: 1, from: "", event: call, to: "second", is_to_unlisted: true },
+    ],
+  }
 
   expect machine.permitted(limit => limit.is_nan()) == [call]
   machine.send(call, limit => limit.is_nan())
@@ -263,12 +297,32 @@ test "the permitted events are those that can be sent, in order" (
   expect machine.permitted(guard => passing.has(guard)) == accepted
 }
 
-test "an audit lists what's refused when every guard fails" (
+// The plain version, which searches the lists for each name.
+fn scan_unlisted<Name: Equal + Copy, Guard>(
+  rows: [Row<Name, Name, Guard>],
+  states: [Name],
+  events: [Name],
+) -> List<UnlistedRow<Name, Name>> {
+  entries = List.filled_by(rows.size, position => UnlistedRow {
+    position,
+    from: rows[position].from,
+    event: rows[position].event,
+    to: rows[position].to,
+    is_from_unlisted: states.all(state => state != rows[position].from),
+    is_event_unlisted: events.all(event => event != rows[position].event),
+    is_to_unlisted: states.all(state => state != rows[position].to),
+  })
+
+  entries.filter(entry => entry.is_from_unlisted or entry.is_event_unlisted or entry.is_to_unlisted)
+}
+
+test "an audit lists what's refused when every guard fails, and the rows that a scan finds" (
   rows: List<SmallRow>,
   states: List<Small>,
   events: List<Small>,
 ) {
   var expected = Audit<Small, Small> { unhandled: [], guarded_only: [] }
+  expected.unlisted = scan_unlisted(rows, states, events)
   for state in states {
     for event in events {
       match scan(rows, state, event, []) {
@@ -376,6 +430,7 @@ test "an audit of many states and events keeps their order, and repeats no pair"
   states = draw_values(edit rng, 20)
   events = draw_values(edit rng, 30)
   var expected = Audit<Int, Int> { unhandled: [], guarded_only: [] }
+  expected.unlisted = scan_unlisted(rows, states, events)
   for state in states {
     own_rows = rows.filter(row => row.from == state)
     for event in events {

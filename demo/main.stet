@@ -48,8 +48,10 @@ fn main() {
   order.is_in_stock = true
   attempt(edit machine, :ship, order)
 
-  // An order that's shipped or canceled is finished, so those states are left out.
-  audit = order_table.audit([:placed, :in_review, :paid], Action.all)
+  // Shipped and canceled orders are finished, and have no rows. Those states are still listed, or
+  // the rows that lead to them would be reported.
+  audit = order_table.audit(Status.all, Action.all)
   Console.print("no row: {audit.unhandled}")
   Console.print("only guarded rows: {audit.guarded_only}")
+  Console.print("unlisted rows: {audit.unlisted}")
 }

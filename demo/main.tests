@@ -1,3 +1,4 @@
+import statetable { Audit, UnlistedRow }
 import system { FakeStdout }
 
 test "a large order is reviewed, and ships once it's in stock" {
@@ -9,7 +10,41 @@ test "a large order is reviewed, and ships once it's in stock" {
     "approve: now paid, which permits [cancel]",
     "ship was refused in state paid: these guards failed: [in_stock]",
     "ship: now shipped, which permits []",
-    "no row: [(placed, approve), (placed, ship), (in_review, pay), (in_review, ship), (paid, pay), (paid, approve)]",
+    "no row: [(placed, approve), (placed, ship), (in_review, pay), (in_review, ship), (paid, pay), (paid, approve), (shipped, pay), (shipped, approve), (shipped, ship), (shipped, cancel), (canceled, pay), (canceled, approve), (canceled, ship), (canceled, cancel)]",
     "only guarded rows: [(paid, ship)]",
+    "unlisted rows: []",
   ]
+}
+
+test "final states that are left out are reported like misspelled ones" {
+  audit = order_table.audit([:placed, :in_review, :paid], Action.all)
+  expect audit == Audit {
+    unhandled: [
+      (:placed, :approve),
+      (:placed, :ship),
+      (:in_review, :pay),
+      (:in_review, :ship),
+      (:paid, :pay),
+      (:paid, :approve),
+    ],
+    guarded_only: [(:paid, :ship)],
+    unlisted: [
+      UnlistedRow {
+        position: 2,
+        from: :placed,
+        event: :cancel,
+        to: :canceled,
+        is_to_unlisted: true,
+      },
+      UnlistedRow {
+        position: 4,
+        from: :in_review,
+        event: :cancel,
+        to: :canceled,
+        is_to_unlisted: true,
+      },
+      UnlistedRow { position: 5, from: :paid, event: :ship, to: :shipped, is_to_unlisted: true },
+      UnlistedRow { position: 6, from: :paid, event: :cancel, to: :canceled, is_to_unlisted: true },
+    ],
+  }
 }
