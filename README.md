@@ -55,10 +55,12 @@ demo/main.stet is a longer example, of an order system.
 | `machine.send(event, passes)` | Takes the event, or fails with a `Refusal` and changes nothing. |
 | `machine.permitted(passes)` | Lists the events that `send` would accept, in the order in which the state's rows first name them. |
 | `table.next(state, event, passes)`, `table.permitted(state, passes)` | The same for a state that you keep yourself, such as in a database. `next` returns the new state. |
-| `table.audit(states, events)` | Lists the pairs with no row in `unhandled`, and those with only guarded rows in `guarded_only`. Each is listed once, in the order of `states` and then of `events`. It also lists rows, in `unlisted`. |
+| `table.audit(states, events)` | Lists the pairs with no row in `unhandled`, and those with only guarded rows in `guarded_only`. Each is listed once, in the order of `states` and then of `events`. It also lists rows, in `unlisted` and `hidden`. |
 
 - **If several rows pass, the one that was declared first wins,** and no guard is judged after it. A row with no guard always passes, so put it last as a fallback. Rows after it for the same state and event are never taken.
 - **Give an audit all of your states and events.** `unlisted` has each row whose state, event or next state isn't in your lists, and `is_from_unlisted`, `is_event_unlisted` and `is_to_unlisted` say which. A final state that you left out on purpose is reported just like a misspelled one.
+- **An audit's `hidden`** has each row, guarded or not, that comes after a row with no guard for the same state and event, whatever lists you give. `hidden_by` is the position of the first such row. A row can be both unlisted and hidden.
+- **An audit doesn't compare guards.** So it doesn't report a row just for repeating an earlier row's guard, though that row is never taken either.
 - **A reported row** has its `position` in `table.rows`, counted from 0, and its `from`, `event` and `to`. Each list of rows is in the table's order, and names a row at most once.
 - **A `Refusal`** has the `state`, the `event` and a `reason`. That's `:no_row`, or `:guards_failed(guards)` with the guard of each row for that state and event, in the table's order.
 - **`passes` judges one guard** against whatever context it captures. The compiler doesn't let it use ports or change anything, so read the clock or the database before the call.

@@ -137,6 +137,9 @@ pub data Audit<State, Event> {
   guarded_only: List<(State, Event)>,
   // These rows name a state or an event that the audit wasn't given.
   unlisted: List<UnlistedRow<State, Event>> = [],
+  // These come after a row with no guard for the same state and event, so they're never taken.
+  // Guards aren't compared, so a row isn't here just for repeating an earlier row's guard.
+  hidden: List<HiddenRow<State, Event>> = [],
 }
 
 // `position` is the row's place in the table's rows, from 0. Its guard is left out, so that an
@@ -149,6 +152,15 @@ pub data UnlistedRow<State, Event> {
   is_from_unlisted: Bool = false,
   is_event_unlisted: Bool = false,
   is_to_unlisted: Bool = false,
+}
+
+pub data HiddenRow<State, Event> {
+  position: Int,
+  from: State,
+  event: Event,
+  to: State,
+  // The position of the first row with no guard for this state and event.
+  hidden_by: Int,
 }
 
 pub Audit<State: Shown, Event: Shown> is Shown {
@@ -167,6 +179,7 @@ pub fn Table.audit(self, states: [State], events: [Event]) -> Audit<State, Event
     unhandled: [],
     guarded_only: [],
     unlisted: unlisted_rows(@rows, states, events),
+    hidden: hidden_rows(@rows),
   }
 
   distinct_states = Set.of(states).keys()
@@ -232,6 +245,23 @@ fn unlisted_rows<State: Key + Copy, Event: Key + Copy, Guard: Copy>(
   }
 
   unlisted
+}
+
+fn hidden_rows<State: Key + Copy, Event: Key + Copy, Guard: Copy>(
+  rows: [Row<State, Event, Guard>],
+) -> List<HiddenRow<State, Event>> {
+  var first_unguarded = Map<(State, Event), Int>()
+  var hidden = List<HiddenRow<State, Event>>()
+  for position, row in rows {
+    pair = (row.from, row.event)
+    if first_unguarded.get(pair) is some(hidden_by) {
+      hidden.push(HiddenRow { position, from: row.from, event: row.event, to: row.to, hidden_by })
+    } else if row.guard is none {
+      first_unguarded[pair] = position
+    }
+  }
+
+  hidden
 }
 
 // A table and a current state. Only `send` changes the state.

@@ -141,7 +141,7 @@ test "an audit covers only the pairs that it's given, and reports a repeated pai
   }
 }
 
-test "an audit reports a next state that isn't listed" {
+test "an audit reports a hidden row, and a next state that isn't listed" {
   table = Table<Text, Text, Text>.new([
     Row { from: "placed", event: "pay", to: "payed" },
     Row { from: "placed", event: "pay", guard: "large", to: "paid" },
@@ -154,6 +154,7 @@ test "an audit reports a next state that isn't listed" {
     unlisted: [
       UnlistedRow { position: 0, from: "placed", event: "pay", to: "payed", is_to_unlisted: true },
     ],
+    hidden: [HiddenRow { position: 1, from: "placed", event: "pay", to: "paid", hidden_by: 0 }],
   }
 
   expect table.next("placed", "pay", _ => true) == "payed"
@@ -176,6 +177,36 @@ test "a row with two misspelled names is reported once, for both" {
       },
     ],
   }
+}
+
+const repeating_table = Table<Text, Text, Text>.new([
+  Row { from: "a", event: "go", guard: "g", to: "b" },
+  Row { from: "a", event: "go", guard: "g", to: "a" },
+  Row { from: "b", event: "go", to: "a" },
+  Row { from: "a", event: "go", to: "b" },
+  Row { from: "a", event: "go", to: "b" },
+  Row { from: "a", event: "go", guard: "h", to: "a" },
+])
+
+test "the first row with no guard hides the rest, but a repeated guard hides nothing" {
+  expect repeating_table.audit(["a", "b"], ["go"]) == Audit {
+    unhandled: [],
+    guarded_only: [],
+    hidden: [
+      HiddenRow { position: 4, from: "a", event: "go", to: "b", hidden_by: 3 },
+      HiddenRow { position: 5, from: "a", event: "go", to: "a", hidden_by: 3 },
+    ],
+  }
+}
+
+test "hidden rows are found whatever is listed, so a row can be both unlisted and hidden" {
+  audit = repeating_table.audit([], [])
+  expect audit.unhandled == [] and audit.guarded_only == []
+  expect audit.unlisted.map(row => row.position) == [0, 1, 2, 3, 4, 5]
+  expect audit.unlisted.all(
+    row => row.is_from_unlisted and row.is_event_unlisted and row.is_to_unlisted
+  )
+  expect audit.hidden.map(row => (row.position, row.hidden_by)) == [(4, 3), (5, 3)]
 }
 
 test "an audit can be printed" {
@@ -316,6 +347,22 @@ fn scan_unlisted<Name: Equal + Copy, Guard>(
   entries.filter(entry => entry.is_from_unlisted or entry.is_event_unlisted or entry.is_to_unlisted)
 }
 
+// The plain version, which searches the earlier rows for each row.
+fn scan_hidden<Name: Equal + Copy, Guard>(
+  rows: [Row<Name, Name, Guard>],
+) -> List<HiddenRow<Name, Name>> {
+  var hidden = List<HiddenRow<Name, Name>>()
+  for position, row in rows {
+    hidden_by = rows[..position].find_where(
+      earlier => earlier.from == row.from and earlier.event == row.event and earlier.guard is none
+    ) else continue
+
+    hidden.push(HiddenRow { position, from: row.from, event: row.event, to: row.to, hidden_by })
+  }
+
+  hidden
+}
+
 test "an audit lists what's refused when every guard fails, and the rows that a scan finds" (
   rows: List<SmallRow>,
   states: List<Small>,
@@ -323,6 +370,7 @@ test "an audit lists what's refused when every guard fails, and the rows that a 
 ) {
   var expected = Audit<Small, Small> { unhandled: [], guarded_only: [] }
   expected.unlisted = scan_unlisted(rows, states, events)
+  expected.hidden = scan_hidden(rows)
   for state in states {
     for event in events {
       match scan(rows, state, event, []) {
@@ -334,6 +382,25 @@ test "an audit lists what's refused when every guard fails, and the rows that a 
   }
 
   expect Table.new(rows).audit(states, events) == expected
+}
+
+test "deleting the hidden rows changes no answer, and leaves none hidden" (
+  rows: List<SmallRow>,
+  passing: List<Small>,
+) {
+  table = Table.new(rows)
+  var kept = copy rows
+  for row in reverse table.audit([], []).hidden { _ = kept.remove(row.position) }
+
+  trimmed = Table.new(kept)
+  expect trimmed.audit([], []).hidden == []
+  for state in 0..=2 {
+    expect trimmed.permitted(state, guard => passing.has(guard))
+      == table.permitted(state, guard => passing.has(guard))
+    for event in 0..=2 {
+      expect scan(kept, state, event, passing) == scan(rows, state, event, passing)
+    }
+  }
 }
 
 // Gives each guarded row its own position as its guard, so that a judge can tell the rows apart.
@@ -431,6 +498,7 @@ test "an audit of many states and events keeps their order, and repeats no pair"
   events = draw_values(edit rng, 30)
   var expected = Audit<Int, Int> { unhandled: [], guarded_only: [] }
   expected.unlisted = scan_unlisted(rows, states, events)
+  expected.hidden = scan_hidden(rows)
   for state in states {
     own_rows = rows.filter(row => row.from == state)
     for event in events {

@@ -54,4 +54,5 @@ fn main() {
   Console.print("no row: {audit.unhandled}")
   Console.print("only guarded rows: {audit.guarded_only}")
   Console.print("unlisted rows: {audit.unlisted}")
+  Console.print("hidden rows: {audit.hidden}")
 }

@@ -1,4 +1,4 @@
-import statetable { Audit, UnlistedRow }
+import statetable { Audit, HiddenRow, UnlistedRow }
 import system { FakeStdout }
 
 test "a large order is reviewed, and ships once it's in stock" {
@@ -13,7 +13,21 @@ test "a large order is reviewed, and ships once it's in stock" {
     "no row: [(placed, approve), (placed, ship), (in_review, pay), (in_review, ship), (paid, pay), (paid, approve), (shipped, pay), (shipped, approve), (shipped, ship), (shipped, cancel), (canceled, pay), (canceled, approve), (canceled, ship), (canceled, cancel)]",
     "only guarded rows: [(paid, ship)]",
     "unlisted rows: []",
+    "hidden rows: []",
   ]
+}
+
+test "a fallback that's put first is reported for hiding the review of large orders" {
+  audit = order_table.audit(Status.all, Action.all)
+  expect audit.unhandled.size == 14 and audit.guarded_only == [(:paid, :ship)]
+  expect audit.unlisted == [] and audit.hidden == []
+
+  var rows = copy order_table.rows
+  rows.swap(0, 1)
+  expect Table.new(rows).audit(Status.all, Action.all) == Audit {
+    ..audit,
+    hidden: [HiddenRow { position: 1, from: :placed, event: :pay, to: :in_review, hidden_by: 0 }],
+  }
 }
 
 test "final states that are left out are reported like misspelled ones" {
