@@ -61,7 +61,7 @@ demo/main.stet is a longer example, of an order system.
 - **Give an audit all of your states and events.** `unlisted` has each row whose state, event or next state isn't in your lists, and `is_from_unlisted`, `is_event_unlisted` and `is_to_unlisted` say which. A final state that you left out on purpose is reported just like a misspelled one.
 - **An audit's `hidden`** has each row, guarded or not, that comes after a row with no guard for the same state and event, whatever lists you give. `hidden_by` is the position of the first such row. A row can be both unlisted and hidden.
 - **An audit doesn't compare guards.** So it doesn't report a row just for repeating an earlier row's guard, though that row is never taken either.
-- **A reported row** has its `position` in `table.rows`, counted from 0, and its `from`, `event` and `to`. Each list of rows is in the table's order, and names a row at most once.
+- **A reported row** has its `position` in `table.rows`, counted from 0, and its `from`, `event` and `to`. Each list of rows is in the table's order, and names a row at most once. A printed audit has its pairs on one line, and then a line for each entry of `unlisted` and of `hidden`, such as `row 0 (placed, pay, payed): unlisted next state` or `row 1 (placed, pay, paid): hidden by row 0`.
 - **A `Refusal`** has the `state`, the `event` and a `reason`. That's `:no_row`, or `:guards_failed(guards)` with the guard of each row for that state and event, in the table's order.
 - **`passes` judges one guard** against whatever context it captures. The compiler doesn't let it use ports or change anything, so read the clock or the database before the call.
 - **`send`'s `passes` can't read the machine that it's moving,** or the whole of a record that holds it. So `order.machine.send(event, check => order.passes(check))` doesn't compile. Capture only the record's other fields, or keep a plain state in it and call `table.next`.

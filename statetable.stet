@@ -163,8 +163,41 @@ pub data HiddenRow<State, Event> {
   hidden_by: Int,
 }
 
+// The pairs are on the first line, and each reported row has a line after it.
 pub Audit<State: Shown, Event: Shown> is Shown {
-  fn text(self) -> Text { "unhandled: {@unhandled}, guarded only: {@guarded_only}" }
+  fn text(self) -> Text {
+    var text = "unhandled: {@unhandled}, guarded only: {@guarded_only}"
+    for row in @unlisted { text.add("\n{row}") }
+    for row in @hidden { text.add("\n{row}") }
+    text
+  }
+}
+
+pub UnlistedRow<State: Shown, Event: Shown> is Shown {
+  fn text(self) -> Text {
+    var names = List<Str>()
+    if @is_from_unlisted { names.push("state") }
+    if @is_event_unlisted { names.push("event") }
+    if @is_to_unlisted { names.push("next state") }
+    "{describe_row(@position, @from, @event, @to)}: unlisted {names.join(", ")}"
+  }
+}
+
+pub HiddenRow<State: Shown, Event: Shown> is Shown {
+  fn text(self) -> Text {
+    "{describe_row(@position, @from, @event, @to)}: hidden by row {@hidden_by}"
+  }
+}
+
+fn describe_row<State: Shown, Event: Shown>(
+  position: Int,
+  from: State,
+  event: Event,
+  to: State,
+) -> Text {
+  // A tuple quotes any Text in it, so a stray space in a name can be seen.
+  names: (read State, read Event, read State) = (from, event, to)
+  "row {position} {names}"
 }
 
 // Looks at every pair of one of `states` and one of `events`. Pairs are reported once each, in the

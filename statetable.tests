@@ -177,6 +177,8 @@ test "a row with two misspelled names is reported once, for both" {
       },
     ],
   }
+
+  expect "{audit}".ends_with(`row 0 ("plaecd", "pya", "paid"): unlisted state, event`)
 }
 
 const repeating_table = Table<Text, Text, Text>.new([
@@ -209,9 +211,49 @@ test "hidden rows are found whatever is listed, so a row can be both unlisted an
   expect audit.hidden.map(row => (row.position, row.hidden_by)) == [(4, 3), (5, 3)]
 }
 
-test "an audit can be printed" {
-  audit = door_table.audit([:open], [:timer, :shut])
+test "an audit that reports no row prints only its pairs" {
+  table = Table<Door, Signal, Check>.new([
+    Row { from: :open, event: :timer, guard: :at_floor, to: :open },
+  ])
+  audit = table.audit([:open], [:timer, :shut])
   expect "{audit}" == "unhandled: [(open, shut)], guarded only: [(open, timer)]"
+}
+
+test "a printed audit goes on to give each unlisted row, and which names aren't listed" {
+  expect "{door_table.audit([:open], [:timer, :shut])}".lines() == [
+    "unhandled: [(open, shut)], guarded only: [(open, timer)]",
+    "row 0 (closed, press_open, open): unlisted state, event",
+    "row 1 (open, timer, closing): unlisted next state",
+    "row 2 (closing, shut, closed): unlisted state, next state",
+    "row 3 (closed, press_open, jammed): unlisted state, event, next state",
+    "row 4 (closing, press_open, open): unlisted state, event",
+    "row 5 (closing, shut, open): unlisted state",
+  ]
+}
+
+test "a printed audit goes on to give each hidden row, and the row that hides it" {
+  expect "{repeating_table.audit(["a", "b"], ["go"])}".lines() == [
+    "unhandled: [], guarded only: []",
+    `row 4 ("a", "go", "b"): hidden by row 3`,
+    `row 5 ("a", "go", "a"): hidden by row 3`,
+  ]
+}
+
+fn is_large(cents: Int) -> Bool { cents > 100_000 }
+
+test "an audit can be compared and printed even if its table's guards can't" {
+  table = Table<Text, Text, fn(Int) -> Bool>.new([
+    Row { from: "placed", event: "pay", to: "paid" },
+    Row { from: "placed", event: "pay", guard: some(is_large(_)), to: "paid " },
+  ])
+
+  audit = table.audit(["placed", "paid"], ["pay"])
+  expect audit != table.audit([], [])
+  expect "{audit}".lines() == [
+    `unhandled: [("paid", "pay")], guarded only: []`,
+    `row 1 ("placed", "pay", "paid "): unlisted next state`,
+    `row 1 ("placed", "pay", "paid "): hidden by row 0`,
+  ]
 }
 
 type Limit = below(F64) | above(F64)

@@ -21,6 +21,7 @@ test "a fallback that's put first is reported for hiding the review of large ord
   audit = order_table.audit(Status.all, Action.all)
   expect audit.unhandled.size == 14 and audit.guarded_only == [(:paid, :ship)]
   expect audit.unlisted == [] and audit.hidden == []
+  expect "{audit}" == "unhandled: {audit.unhandled}, guarded only: [(paid, ship)]"
 
   var rows = copy order_table.rows
   rows.swap(0, 1)
