@@ -67,7 +67,7 @@ demo/main.stet is a longer example, of an order system.
 - **`send`'s `passes` can't read the machine that it's moving,** or the whole of a record that holds it. So `order.machine.send(event, check => order.passes(check))` doesn't compile. Capture only the record's other fields, or keep a plain state in it and call `table.next`.
 - **States and events** are any values that can key a Map, such as variants, numbers, Text, tuples and records. Guards may hold floats too. If a table has no guards, use Text as their type and pass `_ => true`.
 
-Finding the rows for a state and an event takes two hash lookups, however large the table is.
+Finding the rows for a state and an event takes two hash lookups, however large the table is. An audit's time grows with the number of rows plus the number of pairs.
 
 ## What's proved
 
@@ -94,6 +94,6 @@ test/misuse.sh checks that callers who try are refused.
 - That the package has no call but `send` that can change a machine, and none that can change a table (test/only_send_edits.sh).
 - The printed messages.
 - Other types, such as tuples for states, records for events and floats for guards, on a few examples.
-- Speed, and that machines share a table, on tables of up to a million rows (test/large.stet and test/wide.stet).
+- Speed, and that machines share a table, on tables of up to a million rows (test/large.stet, test/wide.stet and test/long_audit.stet).
 
 Generated tables are also compared with a plain version that reads every row. No rule relies on a check at run time.

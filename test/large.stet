@@ -33,4 +33,6 @@ fn main() {
   if audit.unhandled.size != 500_000 or audit.guarded_only.size != 250_000 {
     fail WrongAnswer { call: "audit" }
   }
+
+  if audit.unlisted != [] or audit.hidden != [] { fail WrongAnswer { call: "audit" } }
 }
