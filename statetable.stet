@@ -207,6 +207,8 @@ pub fn Table.audit(self, states: [State], events: [Event]) -> Audit<State, Event
   claim result.covers(@rows, (state, event) => states.has(state) and events.has(event))
   claim pairs_follow(result.unhandled, states, events)
   claim pairs_follow(result.guarded_only, states, events)
+  claim lists_unlisted(result.unlisted, @rows, states, events)
+  claim lists_hidden(result.hidden, @rows)
 
   var audit = Audit<State, Event> {
     unhandled: [],
@@ -257,10 +259,14 @@ fn unlisted_rows<State: Key + Copy, Event: Key + Copy, Guard: Copy>(
   states: [State],
   events: [Event],
 ) -> List<UnlistedRow<State, Event>> {
+  claim lists_unlisted(result, rows, states, events)
+
   listed_states = Set.of(states)
   listed_events = Set.of(events)
   var unlisted = List<UnlistedRow<State, Event>>()
   for position, row in rows {
+    invariant lists_unlisted(unlisted, rows[..position], states, events)
+
     is_from_unlisted = not listed_states.has(row.from)
     is_event_unlisted = not listed_events.has(row.event)
     is_to_unlisted = not listed_states.has(row.to)
@@ -283,9 +289,16 @@ fn unlisted_rows<State: Key + Copy, Event: Key + Copy, Guard: Copy>(
 fn hidden_rows<State: Key + Copy, Event: Key + Copy, Guard: Copy>(
   rows: [Row<State, Event, Guard>],
 ) -> List<HiddenRow<State, Event>> {
+  claim lists_hidden(result, rows)
+
   var first_unguarded = Map<(State, Event), Int>()
   var hidden = List<HiddenRow<State, Event>>()
   for position, row in rows {
+    invariant lists_hidden(hidden, rows[..position])
+    invariant every state: State, event: Event {
+      first_unguarded.get((state, event)) == find_unguarded(rows[..position], state, event)
+    }
+
     pair = (row.from, row.event)
     if first_unguarded.get(pair) is some(hidden_by) {
       hidden.push(HiddenRow { position, from: row.from, event: row.event, to: row.to, hidden_by })
@@ -448,6 +461,63 @@ pub spec fn Audit.covers<State: Key + Copy, Event: Key + Copy, Guard: Copy>(
     @unhandled.has((state, event)) == (is_asked(state, event) and candidates.size == 0)
       and @guarded_only.has((state, event)) == (is_asked(state, event) and all_guarded)
   }
+}
+
+// The entries are exactly the rows that name something that isn't listed, in order, once each.
+pub spec fn lists_unlisted<State: Key + Copy, Event: Key + Copy, Guard: Copy>(
+  entries: [UnlistedRow<State, Event>],
+  rows: [Row<State, Event, Guard>],
+  states: [State],
+  events: [Event],
+) -> Bool {
+  is_truthful = every entry in entries {
+    rows.get(entry.position) is some(row)
+      and (entry.from, entry.event, entry.to) == (row.from, row.event, row.to)
+      and entry.is_from_unlisted == not states.has(row.from)
+      and entry.is_event_unlisted == not events.has(row.event)
+      and entry.is_to_unlisted == not states.has(row.to)
+      and (entry.is_from_unlisted or entry.is_event_unlisted or entry.is_to_unlisted)
+  }
+
+  is_complete = every at, row in rows {
+    (states.has(row.from) and events.has(row.event) and states.has(row.to))
+      or any entry in entries { entry.position == at }
+  }
+
+  is_in_order = every i in 1..entries.size { entries[i - 1].position < entries[i].position }
+  is_truthful and is_complete and is_in_order
+}
+
+// The position of the first row for this state and event that has no guard.
+pub spec fn find_unguarded<State: Key + Copy, Event: Key + Copy, Guard: Copy>(
+  rows: [Row<State, Event, Guard>],
+  state: State,
+  event: Event,
+) -> Int? {
+  rows.find_where(row => row.from == state and row.event == event and row.guard is none)
+}
+
+// The entries are exactly the rows that come after one with no guard for the same state and event,
+// in order, once each.
+pub spec fn lists_hidden<State: Key + Copy, Event: Key + Copy, Guard: Copy>(
+  entries: [HiddenRow<State, Event>],
+  rows: [Row<State, Event, Guard>],
+) -> Bool {
+  is_truthful = every entry in entries {
+    rows.get(entry.position) is some(row)
+      and (entry.from, entry.event, entry.to) == (row.from, row.event, row.to)
+      and find_unguarded(rows, row.from, row.event) == entry.hidden_by
+      and entry.hidden_by < entry.position
+  }
+
+  is_complete = every at, row in rows {
+    if find_unguarded(rows, row.from, row.event) is some(first) and first < at {
+      any entry in entries { entry.position == at }
+    }
+  }
+
+  is_in_order = every i in 1..entries.size { entries[i - 1].position < entries[i].position }
+  is_truthful and is_complete and is_in_order
 }
 
 pub spec fn has_no_repeats<T: Equal>(items: [T]) -> Bool {
