@@ -50,6 +50,25 @@ pub fn unreported_pair_is_accepted(
   true
 }
 
+// With no unlisted row, no run of events strands a machine. Each step is any event, listed or not,
+// and the guards that pass when it's sent.
+pub fn machine_stays_listed(
+  edit machine: Machine<Int, Text, Int>,
+  states: [Int],
+  events: [Text],
+  steps: [(Text, Set<Int>)],
+) {
+  require states.has(machine.state), machine.table.audit(states, events).unlisted.is_empty()
+
+  claim states.has(machine.state)
+
+  for (event, passing) in steps {
+    invariant states.has(machine.state) and identical(machine.table, (old machine).table)
+
+    machine.send(event, guard => passing.has(guard)) catch _ {}
+  }
+}
+
 // A claim can't name a closure's calls, but it can name this function's.
 fn judge(guard: Int, passing: Set<Int>) -> Bool { passing.has(guard) }
 
