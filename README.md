@@ -78,6 +78,7 @@ Finding the rows for a state and an event takes two hash lookups, however large 
 - An audit's `unhandled` and `guarded_only` have exactly the given pairs that have no row, and those that have only guarded rows. Each is listed once, in the order of the given states and then of the events. A given pair that's in neither is accepted in every context.
 - An audit's `unlisted` and `hidden` have every unlisted row and every hidden row, and no other, once each and in the table's order. Each entry has its row's position, state, event and next state, and says truly which names aren't listed or which row hides it.
 - If an audit reports no unlisted row, a machine that starts in a listed state stays in the listed states, whatever events it's sent and in whatever contexts.
+- Deleting the rows that an audit calls hidden changes no next state, no refusal and no list of permitted events, in any state or context.
 - `send` and `next` judge no guard for another state or event, and none after the winning row. They call `passes` as many times as there are guarded rows up to and including that one. `permitted` judges only guards that sending some event would.
 - No method of a machine swaps its table, or moves it between two states that no row joins.
 - The package's own code doesn't panic. Your `passes` still can.

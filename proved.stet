@@ -1,6 +1,8 @@
 // This file is only here for its proofs, and the package's users can't import it. A generic
 // function is proved for the types and closures that it's given, so these calls supply some.
-import ./statetable { Machine, Row, Table, entries_match_rows, rows_for }
+import ./statetable {
+  Machine, Refusal, Row, Table, can_take, entries_match_rows, events_of, rows_for,
+}
 
 // The proofs below assume that a table's index matches its rows, so that's proved for their types.
 pub fn new(rows: [Row<Int, Text, Int>], state: Int) -> Machine<Int, Text, Int> {
@@ -67,6 +69,104 @@ pub fn machine_stays_listed(
 
     machine.send(event, guard => passing.has(guard)) catch _ {}
   }
+}
+
+type Answer = moved(Int) | refused(Refusal<Int, Text, Int>)
+
+fn answer(table: Table<Int, Text, Int>, state: Int, event: Text, passing: Set<Int>) -> Answer {
+  to = table.next(state, event, guard => passing.has(guard)) catch refusal {
+    return :refused(refusal)
+  }
+
+  :moved(to)
+}
+
+fn without_hidden_rows(
+  table: Table<Int, Text, Int>,
+  states: [Int],
+  events: [Text],
+) -> Table<Int, Text, Int> {
+  claim every state: Int, event: Text {
+    agree_up_to_fallback(rows_for(result.rows, state, event), rows_for(table.rows, state, event))
+  }
+
+  claim every state: Int {
+    events_of(result.rows, state) == events_of(table.rows, state)
+  }
+
+  hidden = table.audit(states, events).hidden
+  var kept = List<Row<Int, Text, Int>>()
+  for at, row in table.rows {
+    invariant every state: Int, event: Text {
+      agree_up_to_fallback(rows_for(kept, state, event), rows_for(table.rows[..at], state, event))
+    }
+
+    invariant every state: Int { events_of(kept, state) == events_of(table.rows[..at], state) }
+
+    if not hidden.any(entry => entry.position == at) { kept.push(row) }
+  }
+
+  Table.new(kept)
+}
+
+// Deleting the rows that an audit calls hidden changes no next state, and no refusal.
+pub fn hidden_rows_change_no_answer(
+  table: Table<Int, Text, Int>,
+  states: [Int],
+  events: [Text],
+  state: Int,
+  event: Text,
+  passing: Set<Int>,
+) -> Bool {
+  claim result
+
+  trimmed = without_hidden_rows(table, states, events)
+  answer(trimmed, state, event, passing) == answer(table, state, event, passing)
+}
+
+// Nor does it change which events are permitted, or their order.
+pub fn hidden_rows_change_no_permitted(
+  table: Table<Int, Text, Int>,
+  states: [Int],
+  events: [Text],
+  state: Int,
+  passing: Set<Int>,
+) -> Bool {
+  claim result
+
+  trimmed = without_hidden_rows(table, states, events)
+  proof same_events_pass(trimmed.rows, table.rows, state, events_of(table.rows, state), passing)
+  trimmed.permitted(state, guard => passing.has(guard))
+    == table.permitted(state, guard => passing.has(guard))
+}
+
+// The lists are the same, or the first is a start of the second that has a row with no guard.
+spec fn agree_up_to_fallback(kept: [Row<Int, Text, Int>], all: [Row<Int, Text, Int>]) -> Bool {
+  kept.is_prefix_of(all) and (kept.size == all.size or any row in kept { row.guard is none })
+}
+
+proof fn same_events_pass(
+  kept: [Row<Int, Text, Int>],
+  all: [Row<Int, Text, Int>],
+  state: Int,
+  events: [Text],
+  passing: Set<Int>,
+) {
+  require every event: Text {
+    agree_up_to_fallback(rows_for(kept, state, event), rows_for(all, state, event))
+  }
+
+  claim events.filter(event => can_take(kept, state, event, guard => passing.has(guard)))
+    == events.filter(event => can_take(all, state, event, guard => passing.has(guard)))
+
+  last = events.last() else return
+  same_events_pass(kept, all, state, events[..events.size - 1], passing)
+  prove can_take(kept, state, last, guard => passing.has(guard))
+    == rows_for(kept, state, last).any(row => not row.is_blocked(guard => passing.has(guard)))
+  prove can_take(all, state, last, guard => passing.has(guard))
+    == rows_for(all, state, last).any(row => not row.is_blocked(guard => passing.has(guard)))
+  prove can_take(kept, state, last, guard => passing.has(guard))
+    == can_take(all, state, last, guard => passing.has(guard))
 }
 
 // A claim can't name a closure's calls, but it can name this function's.
