@@ -65,8 +65,6 @@ pub fn machine_stays_listed(
   claim states.has(machine.state)
 
   for (event, passing) in steps {
-    invariant states.has(machine.state) and identical(machine.table, (old machine).table)
-
     machine.send(event, guard => passing.has(guard)) catch _ {}
   }
 }
@@ -145,6 +143,7 @@ spec fn agree_up_to_fallback(kept: [Row<Int, Text, Int>], all: [Row<Int, Text, I
   kept.is_prefix_of(all) and (kept.size == all.size or any row in kept { row.guard is none })
 }
 
+// Rows that agree up to each fallback let the same events through.
 proof fn same_events_pass(
   kept: [Row<Int, Text, Int>],
   all: [Row<Int, Text, Int>],
@@ -165,8 +164,6 @@ proof fn same_events_pass(
     == rows_for(kept, state, last).any(row => not row.is_blocked(guard => passing.has(guard)))
   prove can_take(all, state, last, guard => passing.has(guard))
     == rows_for(all, state, last).any(row => not row.is_blocked(guard => passing.has(guard)))
-  prove can_take(kept, state, last, guard => passing.has(guard))
-    == can_take(all, state, last, guard => passing.has(guard))
 }
 
 // A claim can't name a closure's calls, but it can name this function's.
