@@ -1,6 +1,6 @@
 # statetable
 
-A flat state machine for Stet programs. You declare it as rows of state, event, optional guard and next state. It takes events, says which are permitted now, gives a reason for every refusal, and audits the table for gaps.
+A flat state machine for Stet programs. You declare it as rows of state, event, optional guard and next state. It takes events, says which are permitted now, gives a reason for every refusal, and audits the table for gaps, misspelled names and hidden rows.
 
 Add it to your program with `stet add DIR local/statetable`, where DIR is this folder.
 
@@ -40,6 +40,7 @@ fn main() {
   audit = door_table.audit(Door.all, Button.all)
   Console.print("{audit.unhandled}")  // [(closed, press_close), (open, press_open)]
   Console.print("{audit.guarded_only}")  // [(closed, press_open)]
+  Console.print("{audit.unlisted} {audit.hidden}")  // [] []
 }
 ```
 
@@ -83,7 +84,7 @@ Finding the rows for a state and an event takes two hash lookups, however large 
 - No method of a machine swaps its table, or moves it between two states that no row joins.
 - The package's own code doesn't panic. Your `passes` still can.
 
-The proofs cover every table, for Int states, Text events and Int guards with any set of them passing (proved.stet). Those about what each call returns or changes also cover the demo's types. Other types run the same generic code, but aren't proved.
+The proofs cover every table, for Int states, Text events and Int guards with any set of them passing (proved.stet). Those about what a single call returns or changes also cover the demo's types. Other types run the same generic code, but aren't proved.
 
 ## What the compiler enforces
 
@@ -95,8 +96,8 @@ test/misuse.sh checks that callers who try are refused.
 ## What's only tested
 
 - That the package has no call but `send` that can change a machine, and none that can change a table (test/only_send_edits.sh).
-- The printed messages.
-- Other types, such as tuples for states, records for events and floats for guards, on a few examples.
+- The printed messages, including a printed audit.
+- Other types, such as tuples for states, records for events and floats or stored functions for guards, on a few examples.
 - Speed, and that machines share a table, on tables of up to a million rows (test/large.stet, test/wide.stet and test/long_audit.stet).
 
 Generated tables are also compared with a plain version that reads every row. No rule relies on a check at run time.
