@@ -16,6 +16,10 @@ None.
 10. Permitted events and an audit's pairs are listed once each, in the order that README.md gives. Each of an audit's lists of rows is in the table's order, and names a row at most once.
 11. Deleting the rows that an audit calls hidden never changes the answer to any event, in any state or context.
 12. If an audit reports no unlisted row, a machine that starts in a listed state never leaves the listed states.
+13. Sending a route's events in order, in the same context, succeeds at each step and visits the states that it gives. No shorter run reaches a target, and "no route" means that none does.
+14. Finding a route judges only guards that sending an event would, in states that can be reached in that context.
+15. Whatever the events and contexts, a machine that begins in one of a survey's starting states never enters an unreachable state, and never gets from a stuck state to a final one.
+16. From any state that such a machine can enter and that the survey doesn't report, there's a route to a final state in every context.
 
 A row is *unlisted* if its state, event or next state isn't in the lists that the audit was given. It's *hidden* if it comes after a row with no guard for the same state and event.
 
@@ -25,3 +29,5 @@ A row is *unlisted* if its state, event or next state isn't in the lists that th
 - States and events must be able to key a Map. One that holds a float, a Map or a Set doesn't compile, even if it has `==`.
 - An audit with no unlisted or hidden row prints just its two lists of pairs. Otherwise it goes on to give each reported row's position, state, event and next state, and what's wrong with it.
 - An audit's time grows only with the number of rows plus the number of pairs.
+- A route's or a survey's time grows only with the number of rows plus the lengths of the given lists.
+- A possible row counts toward the order of a survey's unlisted states even if its own state isn't reached.
