@@ -6,7 +6,7 @@
 
 pub module
 
-part proofs/statetable
+part route, proofs/statetable
 
 must not panic
 

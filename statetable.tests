@@ -554,3 +554,131 @@ test "an audit of many states and events keeps their order, and repeats no pair"
 
   expect Table.new(rows).audit(states, events) == expected
 }
+
+fn pairs<State: Copy, Event: Copy>(route: List<RouteStep<State, Event>>?) -> List<(Event, State)>? {
+  route.map(steps => steps.map(step => (step.event, step.to)))
+}
+
+test "of equally short routes, the one whose event is permitted first wins" {
+  table = Table<Text, Text, Text>.new([
+    Row { from: "a", event: "x", guard: "g", to: "d" },
+    Row { from: "a", event: "y", to: "b" },
+    Row { from: "a", event: "x", to: "c" },
+    Row { from: "b", event: "z", to: "e" },
+    Row { from: "c", event: "z", to: "e" },
+  ])
+
+  expect pairs(table.route("a", ["e"], _ => false)) == some([("x", "c"), ("z", "e")])
+  expect pairs(table.route("a", ["b", "c"], _ => false)) == some([("x", "c")])
+  expect pairs(table.route("a", ["e"], _ => true)) == some([("y", "b"), ("z", "e")])
+  expect table.route("a", ["c"], _ => true) is none
+}
+
+const circling_table = Table<Text, Text, Text>.new([
+  Row { from: "a", event: "go", guard: "g", to: "a" },
+  Row { from: "a", event: "go", to: "b" },
+])
+
+test "a route can't use a fallback while the guard before it passes" {
+  expect circling_table.route("a", ["b"], _ => true) is none
+  expect pairs(circling_table.route("a", ["b"], _ => false)) == some([("go", "b")])
+}
+
+test "a target has a route with no steps, even if it has no rows" {
+  expect pairs(door_table.route(:jammed, [:open, :jammed], _ => true)) == some([])
+  expect door_table.route(:jammed, [:open], _ => true) is none
+}
+
+test "a route can be compared and printed even if its table's guards can't" {
+  table = Table<Text, Text, fn(Int) -> Bool>.new([
+    Row { from: "placed", event: "pay", guard: some(is_large(_)), to: "in_review" },
+    Row { from: "placed", event: "pay", to: "paid" },
+    Row { from: "in_review", event: "approve", to: "paid" },
+  ])
+
+  route = table.route("placed", ["paid"], guard => guard(250_000)) else panic("no route")
+  expect "{route}" == "[pay → in_review, approve → paid]"
+  expect route != table.route("placed", ["paid"], guard => guard(1))
+}
+
+// Chains of rows need more states than Small has.
+const maze_size = 7
+
+fn draw_maze(edit rng: random.Rng) -> List<Row<Int, Int, Bool>> {
+  List.filled_by(rng.below(30), _ => Row {
+    from: rng.below(maze_size),
+    event: rng.below(3),
+    guard: if rng.below(2) == 0 { none } else { some(rng.below(2) == 0) },
+    to: rng.below(maze_size),
+  })
+}
+
+fn draw_states(edit rng: random.Rng, max_count: Size) -> List<Int> {
+  List.filled_by(rng.below(max_count + 1), _ => rng.below(maze_size))
+}
+
+// The plain version, which tries every run of permitted events, shortest first and then in order.
+fn try_every_run(
+  table: Table<Int, Int, Bool>,
+  start: Int,
+  targets: [Int],
+) -> List<RouteStep<Int, Int>>? {
+  var runs: List<List<RouteStep<Int, Int>>> = [[]]
+  for _ in 0..maze_size {
+    var longer = List<List<RouteStep<Int, Int>>>()
+    for run in runs {
+      state = run.last()?.to else start
+      if targets.has(state) { return run }
+      for event in table.permitted(state, guard => guard) {
+        to = table.next(state, event, guard => guard) catch _ { panic("{event} was refused") }
+        longer.push(run + [RouteStep { event, to }])
+      }
+    }
+
+    runs = longer
+  }
+
+  none
+}
+
+test "a route is the first run that reaches a target, and a machine can follow it" (seed: u64) {
+  var rng = random.new(seed)
+  table = Frozen.of(Table.new(draw_maze(edit rng)))
+  targets = draw_states(edit rng, 3)
+  for start in 0..maze_size {
+    var machine = Machine.new(table, start)
+    route = machine.route(targets, guard => guard)
+    expect route == try_every_run(table, start, targets) and machine.state == start
+    expect table.route(start, targets, guard => guard) == route
+
+    for step in route else [] {
+      machine.send(step.event, guard => guard)
+      expect machine.state == step.to
+    }
+  }
+}
+
+test "finding a route judges only guards that sending would, in states that can be reached" (
+  rows: List<SmallRow>,
+  start: Small,
+  targets: List<Small>,
+  passing: List<Small>,
+) {
+  var reached: List<Small> = [start]
+  for _ in 0..2 {
+    for row in rows {
+      if reached.has(row.from) and scan(rows, row.from, row.event, passing) is :moved(to) {
+        reached.push_unique(to)
+      }
+    }
+  }
+
+  route = Table.new(numbered(rows)).route(start, targets, at => {
+    row = rows[at]
+    if not reached.has(row.from) { panic("judged row {at}, whose state can't be reached") }
+    judge_in_turn(at, rows, row.from, row.event, passing)
+  })
+
+  expect route == Table.new(rows).route(start, targets, guard => passing.has(guard))
+  expect (route is not none) == targets.any(target => reached.has(target))
+}

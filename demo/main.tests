@@ -63,3 +63,25 @@ test "final states that are left out are reported like misspelled ones" {
     ],
   }
 }
+
+// Asks the table and a machine for a placed order's route, and returns it as it prints.
+fn route_from_placed(targets: [Status], order: Order) -> Text {
+  route = order_table.route(:placed, targets, check => order.passes(check))
+  machine = Machine.new(Frozen.of(order_table), :placed)
+  expect machine.route(targets, check => order.passes(check)) == route
+  expect machine.state == :placed
+  if route is some(steps) { "{steps}" } else { "no route" }
+}
+
+test "an order's route depends on its size and its stock" {
+  expect route_from_placed([:shipped], Order { cents: 250_000, is_in_stock: true })
+    == "[pay → in_review, approve → paid, ship → shipped]"
+  expect route_from_placed([:shipped], Order { cents: 500, is_in_stock: true })
+    == "[pay → paid, ship → shipped]"
+
+  sold_out = Order { cents: 500, is_in_stock: false }
+  expect route_from_placed([:shipped], sold_out) == "no route"
+  expect route_from_placed([:shipped, :canceled], sold_out) == "[cancel → canceled]"
+  expect route_from_placed([:placed], sold_out) == "[]"
+  expect route_from_placed([], sold_out) == "no route"
+}
