@@ -6,7 +6,7 @@
 
 pub module
 
-part route, proofs/statetable
+part route, survey, proofs/statetable
 
 must not panic
 

@@ -682,3 +682,83 @@ test "finding a route judges only guards that sending would, in states that can 
   expect route == Table.new(rows).route(start, targets, guard => passing.has(guard))
   expect (route is not none) == targets.any(target => reached.has(target))
 }
+
+const lift_table = Table<Text, Text, Text>.new([
+  Row { from: "closed", event: "press", guard: "g", to: "open" },
+  Row { from: "open", event: "timer", to: "closed" },
+  Row { from: "closed", event: "fault", to: "broken" },
+])
+
+const lift_states: List<Text> = ["closed", "open", "broken", "open"]
+
+test "rows that leave a final state count like any others" {
+  expect lift_table.survey(lift_states, ["closed"], ["closed"])
+    == Survey<Text> { unreachable: [], stuck: ["broken"] }
+}
+
+test "with no final states all that's reached is stuck, and with no starts nothing is reached" {
+  expect lift_table.survey(lift_states, ["closed"], [])
+    == Survey<Text> { unreachable: [], stuck: ["closed", "open", "broken"] }
+  expect lift_table.survey(lift_states, [], ["closed"])
+    == Survey<Text> { unreachable: ["closed", "open", "broken"], stuck: [] }
+}
+
+test "a starting state that isn't listed comes after the listed states" {
+  expect lift_table.survey(lift_states, ["lost", "closed"], ["closed"])
+    == Survey<Text> { unreachable: [], stuck: ["broken", "lost"] }
+}
+
+test "other unlisted states are in the order of possible rows, even those that aren't reached" {
+  table = Table<Text, Text, Text>.new([
+    Row { from: "nowhere", event: "go", to: "d" },
+    Row { from: "nowhere", event: "go", to: "b" },  // This one is hidden.
+    Row { from: "b", event: "go", to: "c" },
+    Row { from: "c", event: "go", to: "d" },
+    Row { from: "a", event: "go", to: "b" },
+  ])
+
+  expect table.survey([], ["a"], [])
+    == Survey<Text> { unreachable: [], stuck: ["a", "d", "c", "b"] }
+}
+
+// The plain version, which reads every row again and again until it has found all that it can.
+fn scan_survey(
+  all_rows: [Row<Int, Int, Bool>],
+  states: [Int],
+  starts: [Int],
+  finals: [Int],
+) -> Survey<Int> {
+  var rows = copy all_rows
+  for row in reverse scan_hidden(all_rows) { _ = rows.remove(row.position) }
+
+  var reached = copy starts, can_finish = copy finals
+  for _ in 0..maze_size {
+    for row in rows {
+      if reached.has(row.from) { reached.push_unique(row.to) }
+      if can_finish.has(row.to) { can_finish.push_unique(row.from) }
+    }
+  }
+
+  var survey = Survey<Int> { unreachable: [], stuck: [] }
+  for state in states + starts + rows.map(row => row.to) {
+    if not reached.has(state) {
+      if states.has(state) { survey.unreachable.push_unique(state) }
+    } else if not can_finish.has(state) {
+      survey.stuck.push_unique(state)
+    }
+  }
+
+  survey
+}
+
+test "a survey agrees with reading every row" (seed: u64) {
+  var rng = random.new(seed)
+  for _ in 0..10 {
+    rows = draw_maze(edit rng)
+    states = draw_states(edit rng, 10)
+    starts = draw_states(edit rng, 3)
+    finals = draw_states(edit rng, 3)
+    expect Table.new(rows).survey(states, starts, finals)
+      == scan_survey(rows, states, starts, finals)
+  }
+}

@@ -1,4 +1,4 @@
-import statetable { Audit, HiddenRow, UnlistedRow }
+import statetable { Audit, HiddenRow, Survey, UnlistedRow }
 import system { FakeStdout }
 
 test "a large order is reviewed, and ships once it's in stock" {
@@ -84,4 +84,41 @@ test "an order's route depends on its size and its stock" {
   expect route_from_placed([:shipped, :canceled], sold_out) == "[cancel → canceled]"
   expect route_from_placed([:placed], sold_out) == "[]"
   expect route_from_placed([], sold_out) == "no route"
+}
+
+test "every order can finish, but a canceled one can't be shipped" {
+  expect order_table.survey(Status.all, [:placed], [:shipped, :canceled])
+    == Survey<Status> { unreachable: [], stuck: [] }
+  expect order_table.survey(Status.all, [:placed], [:shipped])
+    == Survey<Status> { unreachable: [], stuck: [:canceled] }
+}
+
+test "a fallback that's put first makes the review of large orders unreachable" {
+  var rows = copy order_table.rows
+  rows.swap(0, 1)
+  expect Table.new(rows).survey(Status.all, [:placed], [:shipped, :canceled])
+    == Survey<Status> { unreachable: [:in_review], stuck: [] }
+}
+
+test "a survey finds a circle with no way out, and a state that nothing leads to" {
+  var rows = order_table.rows.map(row => Row<Text, Text, Check> {
+    from: row.from.name,
+    event: row.event.name,
+    guard: row.guard,
+    to: row.to.name,
+  })
+
+  rows.push(Row { from: "paid", event: "hold", to: "on_hold" })
+  rows.push(Row { from: "on_hold", event: "query", to: "disputed" })
+  rows.push(Row { from: "disputed", event: "reply", to: "on_hold" })
+  rows.push(Row { from: "refunded", event: "cancel", to: "canceled" })
+  table = Table.new(rows)
+
+  var states: List<Text> = ["placed", "in_review", "paid", "shipped", "canceled"]
+  expect table.survey(states, ["placed"], ["shipped", "canceled"])
+    == Survey<Text> { unreachable: [], stuck: ["on_hold", "disputed"] }
+
+  states.append(["refunded", "disputed", "on_hold"])
+  expect table.survey(states, ["placed"], ["shipped", "canceled"])
+    == Survey<Text> { unreachable: ["refunded"], stuck: ["disputed", "on_hold"] }
 }
