@@ -8,6 +8,16 @@ pub data Survey<State> {
   unreachable: List<State>,
   // These are reached and aren't final, and no chain of possible rows leads on to a final state.
   stuck: List<State>,
+  // These are reached, and are neither stuck nor safe. A final state is safe. So is one with an
+  // event that has a row with no guard, if all of that event's possible rows lead to states that
+  // were already found safe.
+  depends_on_guards: List<State>,
+}
+
+pub Survey<State: Shown> is Shown {
+  fn text(self) -> Text {
+    "unreachable: {@unreachable}, stuck: {@stuck}, depends on guards: {@depends_on_guards}"
+  }
 }
 
 // Looks at where the rows can lead from `starts`, and whether they lead on to one of `finals`.
@@ -17,11 +27,15 @@ pub fn Table.survey(self, states: [State], starts: [State], finals: [State]) -> 
   rows = possible_rows(@rows)
   reached = spread(starts, rows.map(row => Rule { needs: [row.from], gives: row.to }))
   can_finish = spread(finals, rows.map(row => Rule { needs: [row.to], gives: row.from }))
+  safe = spread(finals, safety_rules(rows))
 
   in_order = Set.of(states + starts + rows.map(row => row.to)).keys()
   Survey {
     unreachable: Set.of(states).keys().filter(state => not reached.has(state)),
     stuck: in_order.filter(state => reached.has(state) and not can_finish.has(state)),
+    depends_on_guards: in_order.filter(
+      state => reached.has(state) and can_finish.has(state) and not safe.has(state)
+    ),
   }
 }
 
@@ -39,6 +53,17 @@ fn possible_rows<State: Key + Copy, Event: Key + Copy, Guard: Copy>(
 
 // Once all of the states in `needs` have been found, so is `gives`.
 data Rule<State> { needs: List<State>, gives: State }
+
+// An event that has a row with no guard is always accepted, but any of its possible rows may win.
+fn safety_rules<State: Key + Copy + Owned, Event: Key + Copy + Owned, Guard: Copy + Owned>(
+  rows: [Row<State, Event, Guard>],
+) -> List<Rule<State>> {
+  table = Table.new(rows)
+  rows.filter(row => row.guard is none).map(fallback => Rule {
+    needs: look_up(table.index, fallback.from, fallback.event).map(row => row.to),
+    gives: fallback.from,
+  })
+}
 
 // Finds the seeds, and every state that the rules give from there. A rule waits for the first state
 // that it lacks, and then carries on from that one, so the time grows only with the rules' sizes.

@@ -86,18 +86,21 @@ test "an order's route depends on its size and its stock" {
   expect route_from_placed([], sold_out) == "no route"
 }
 
-test "every order can finish, but a canceled one can't be shipped" {
+test "every order can finish, but shipping one depends on its stock" {
   expect order_table.survey(Status.all, [:placed], [:shipped, :canceled])
-    == Survey<Status> { unreachable: [], stuck: [] }
-  expect order_table.survey(Status.all, [:placed], [:shipped])
-    == Survey<Status> { unreachable: [], stuck: [:canceled] }
+    == Survey<Status> { unreachable: [], stuck: [], depends_on_guards: [] }
+  expect order_table.survey(Status.all, [:placed], [:shipped]) == Survey<Status> {
+    unreachable: [],
+    stuck: [:canceled],
+    depends_on_guards: [:placed, :in_review, :paid],
+  }
 }
 
 test "a fallback that's put first makes the review of large orders unreachable" {
   var rows = copy order_table.rows
   rows.swap(0, 1)
   expect Table.new(rows).survey(Status.all, [:placed], [:shipped, :canceled])
-    == Survey<Status> { unreachable: [:in_review], stuck: [] }
+    == Survey<Status> { unreachable: [:in_review], stuck: [], depends_on_guards: [] }
 }
 
 test "a survey finds a circle with no way out, and a state that nothing leads to" {
@@ -116,9 +119,12 @@ test "a survey finds a circle with no way out, and a state that nothing leads to
 
   var states: List<Text> = ["placed", "in_review", "paid", "shipped", "canceled"]
   expect table.survey(states, ["placed"], ["shipped", "canceled"])
-    == Survey<Text> { unreachable: [], stuck: ["on_hold", "disputed"] }
+    == Survey<Text> { unreachable: [], stuck: ["on_hold", "disputed"], depends_on_guards: [] }
 
   states.append(["refunded", "disputed", "on_hold"])
-  expect table.survey(states, ["placed"], ["shipped", "canceled"])
-    == Survey<Text> { unreachable: ["refunded"], stuck: ["disputed", "on_hold"] }
+  expect table.survey(states, ["placed"], ["shipped", "canceled"]) == Survey<Text> {
+    unreachable: ["refunded"],
+    stuck: ["disputed", "on_hold"],
+    depends_on_guards: [],
+  }
 }
