@@ -29,5 +29,4 @@ A row is *unlisted* if its state, event or next state isn't in the lists that th
 - States and events must be able to key a Map. One that holds a float, a Map or a Set doesn't compile, even if it has `==`.
 - An audit with no unlisted or hidden row prints just its two lists of pairs. Otherwise it goes on to give each reported row's position, state, event and next state, and what's wrong with it.
 - An audit's time grows only with the number of rows plus the number of pairs.
-- A route's or a survey's time grows only with the number of rows plus the lengths of the given lists.
 - A possible row counts toward the order of a survey's unlisted states even if its own state isn't reached.

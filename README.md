@@ -1,6 +1,6 @@
 # statetable
 
-A flat state machine for Stet programs. You declare it as rows of state, event, optional guard and next state. It takes events, says which are permitted now, gives a reason for every refusal, and audits the table for gaps, misspelled names and hidden rows.
+A flat state machine for Stet programs. You declare it as rows of state, event, optional guard and next state. It takes events, says which are permitted now, gives a reason for every refusal, and audits the table for gaps, misspelled names and hidden rows. It also finds the shortest route to a state, and surveys where a machine can get stuck.
 
 Add it to your program with `stet add DIR local/statetable`, where DIR is this folder.
 
@@ -34,6 +34,10 @@ fn main() {
 
   lift.is_moving = false
   Console.print("{doors.permitted(check => lift.passes(check))}")  // [press_open]
+  if doors.route([:open], check => lift.passes(check)) is some(steps) {
+    Console.print("{steps}")  // [press_open → open]
+  }
+
   doors.send(:press_open, check => lift.passes(check))
   Console.print("{doors.state}")  // open
 
@@ -41,6 +45,12 @@ fn main() {
   Console.print("{audit.unhandled}")  // [(closed, press_close), (open, press_open)]
   Console.print("{audit.guarded_only}")  // [(closed, press_open)]
   Console.print("{audit.unlisted} {audit.hidden}")  // [] []
+
+  // The doors can always close again, but opening them depends on a guard.
+  closing = door_table.survey(Door.all, starts: [:closed], finals: [:closed])
+  Console.print("{closing}")  // unreachable: [], stuck: [], depends on guards: []
+  opening = door_table.survey(Door.all, starts: [:closed], finals: [:open])
+  Console.print("{opening.depends_on_guards}")  // [closed]
 }
 ```
 
@@ -57,6 +67,8 @@ demo/main.stet is a longer example, of an order system.
 | `machine.permitted(passes)` | Lists the events that `send` would accept, in the order in which the state's rows first name them. |
 | `table.next(state, event, passes)`, `table.permitted(state, passes)` | The same for a state that you keep yourself, such as in a database. `next` returns the new state. |
 | `table.audit(states, events)` | Lists the pairs with no row in `unhandled`, and those with only guarded rows in `guarded_only`. Each is listed once, in the order of `states` and then of `events`. It also lists rows, in `unlisted` and `hidden`. |
+| `machine.route(targets, passes)`, `table.route(state, targets, passes)` | Returns the shortest run of events that leads to any of the targets, or none if there's no route. Each `RouteStep` has its `event`, and the state that it leads `to`. The machine doesn't move. |
+| `table.survey(states, starts, finals)` | Lists the states that are `unreachable`, those that are `stuck`, and those in `depends_on_guards`. |
 
 - **If several rows pass, the one that was declared first wins,** and no guard is judged after it. A row with no guard always passes, so put it last as a fallback. Rows after it for the same state and event are never taken.
 - **Give an audit all of your states and events.** `unlisted` has each row whose state, event or next state isn't in your lists, and `is_from_unlisted`, `is_event_unlisted` and `is_to_unlisted` say which. A final state that you left out on purpose is reported just like a misspelled one.
@@ -68,7 +80,29 @@ demo/main.stet is a longer example, of an order system.
 - **`send`'s `passes` can't read the machine that it's moving,** or the whole of a record that holds it. So `order.machine.send(event, check => order.passes(check))` doesn't compile. Capture only the record's other fields, or keep a plain state in it and call `table.next`.
 - **States and events** are any values that can key a Map, such as variants, numbers, Text, tuples and records. Guards may hold floats too. If a table has no guards, use Text as their type and pass `_ => true`.
 
-Finding the rows for a state and an event takes two hash lookups, however large the table is. An audit's time grows with the number of rows plus the number of pairs.
+Finding the rows for a state and an event takes two hash lookups, however large the table is. An audit's time grows with the number of rows plus the number of pairs. A route's or a survey's grows with the number of rows plus the lengths of the lists that you give it.
+
+## Routes
+
+- **A route assumes an unchanging context.** Each step goes where sending its event would, with the same `passes` throughout. If taking a step changes what a guard says, ask again from there.
+- **From a target, the route has no steps.** That's an empty list, where "no route" is none.
+- **Between equally short routes,** the first step where they differ decides. The event that comes first among that state's permitted events wins.
+- `passes` is only asked about guards that sending an event would judge, in states that can be reached in that context.
+- A step prints as `pay → paid`.
+
+## Surveys
+
+**A survey can't see inside guards or compare them.** It ignores hidden rows, and treats every other row as *possible*, even one whose guard can never pass or repeats an earlier row's. So it may miss a state that your guards make unreachable, and say that one depends on guards when they always leave it stuck, or never do.
+
+A state is *reached* if it's a starting state, or a chain of possible rows leads to it from one. Rows that leave a final state count like any others, so a lift can give "closed" as final to check that its doors can always close again.
+
+| List | What it has |
+|-|-|
+| `unreachable` | The listed states that aren't reached. |
+| `stuck` | The reached states that aren't final, and from which no chain of possible rows leads to a final state. |
+| `depends_on_guards` | The reached states that are neither stuck nor safe. A final state is *safe*. So is a state with an event that has a row with no guard, if all of that event's possible rows lead to states already found safe. No other state is safe. |
+
+Each list names a state once, in the order of `states`. A reached state that isn't listed is judged like the rest, and comes after the listed ones: first the starting states in their order, and then the others, in the order in which possible rows first give them as a next state. Any list that you give may be empty or have repeats. A survey prints its three lists by name, on one line.
 
 ## What's proved
 
@@ -88,7 +122,7 @@ The proofs cover every table, for Int states, Text events and Int guards with an
 
 ## What the compiler enforces
 
-- `passes` can't use a port or change what it captures, in any of the four calls that take it. That `permitted` and `send` agree depends on this.
+- `passes` can't use a port or change what it captures, in any of the six calls that take it. That `permitted` and `send` agree depends on this.
 - Your code can't set a machine's state or table, or a table's rows. It can replace a whole machine with a new one.
 
 test/misuse.sh checks that callers who try are refused.
@@ -96,8 +130,9 @@ test/misuse.sh checks that callers who try are refused.
 ## What's only tested
 
 - That the package has no call but `send` that can change a machine, and none that can change a table (test/only_send_edits.sh).
-- The printed messages, including a printed audit.
+- Routes and surveys.
+- The printed messages, including a printed audit, route or survey.
 - Other types, such as tuples for states, records for events and floats or stored functions for guards, on a few examples.
-- Speed, and that machines share a table, on tables of up to a million rows (test/large.stet, test/wide.stet and test/long_audit.stet).
+- Speed, and that machines share a table, on tables of up to a million rows or so (test/large.stet, test/wide.stet, test/long_audit.stet and test/long_search.stet).
 
 Generated tables are also compared with a plain version that reads every row. No rule relies on a check at run time.

@@ -1,5 +1,5 @@
 // An order system that tracks payment and shipping. It walks one order through its life, and then
-// audits the table.
+// audits and surveys the table.
 import statetable { Machine, Row, Table }
 
 type Status = placed | in_review | paid | shipped | canceled
@@ -37,6 +37,14 @@ fn attempt(edit machine: Machine<Status, Action, Check>, action: Action, order: 
   Console.print("{action}: now {machine.state}, which permits {permitted}")
 }
 
+fn plan_shipping(machine: Machine<Status, Action, Check>, order: Order) {
+  if machine.route([:shipped], check => order.passes(check)) is some(steps) {
+    Console.print("route from {machine.state} to shipped: {steps}")
+  } else {
+    Console.print("no route from {machine.state} to shipped")
+  }
+}
+
 fn main() {
   var order = Order { cents: 250_000, is_in_stock: false }
   table = Frozen.of(order_table)  // This copies the table, so every order should share it.
@@ -45,7 +53,9 @@ fn main() {
   attempt(edit machine, :pay, order)
   attempt(edit machine, :approve, order)
   attempt(edit machine, :ship, order)
+  plan_shipping(machine, order)
   order.is_in_stock = true
+  plan_shipping(machine, order)
   attempt(edit machine, :ship, order)
 
   // Shipped and canceled orders are finished, and have no rows. Those states are still listed, or
@@ -55,4 +65,10 @@ fn main() {
   Console.print("only guarded rows: {audit.guarded_only}")
   Console.print("unlisted rows: {audit.unlisted}")
   Console.print("hidden rows: {audit.hidden}")
+
+  // Every order can finish whatever the guards say, but only because it can be canceled.
+  finishing = order_table.survey(Status.all, starts: [:placed], finals: [:shipped, :canceled])
+  Console.print("to finish: {finishing}")
+  shipping = order_table.survey(Status.all, starts: [:placed], finals: [:shipped])
+  Console.print("to ship: {shipping}")
 }

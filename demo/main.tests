@@ -9,11 +9,15 @@ test "a large order is reviewed, and ships once it's in stock" {
     "pay: now in_review, which permits [approve, cancel]",
     "approve: now paid, which permits [cancel]",
     "ship was refused in state paid: these guards failed: [in_stock]",
+    "no route from paid to shipped",
+    "route from paid to shipped: [ship → shipped]",
     "ship: now shipped, which permits []",
     "no row: [(placed, approve), (placed, ship), (in_review, pay), (in_review, ship), (paid, pay), (paid, approve), (shipped, pay), (shipped, approve), (shipped, ship), (shipped, cancel), (canceled, pay), (canceled, approve), (canceled, ship), (canceled, cancel)]",
     "only guarded rows: [(paid, ship)]",
     "unlisted rows: []",
     "hidden rows: []",
+    "to finish: unreachable: [], stuck: [], depends on guards: []",
+    "to ship: unreachable: [], stuck: [canceled], depends on guards: [placed, in_review, paid]",
   ]
 }
 
