@@ -1,7 +1,8 @@
 // This file is only here for its proofs, and the package's users can't import it. A generic
 // function is proved for the types and closures that it's given, so these calls supply some.
 import ./statetable {
-  Machine, Refusal, Row, Table, can_take, entries_match_rows, events_of, rows_for,
+  Machine, Refusal, RouteStep, Row, Table, can_take, cut_off_run_misses, entries_match_rows,
+  events_of, is_cut_off, is_run, is_step, rows_for, state_after,
 }
 
 // The proofs below assume that a table's index matches its rows, so that's proved for their types.
@@ -230,4 +231,73 @@ pub fn table_permitted_judges_in_turn(
 
   proof entries_match_rows(table, state)
   table.permitted(state, guard => judge(guard, passing))
+}
+
+// Sending a route's events in order succeeds at each step, visits the states that it gives, and
+// ends in a target.
+pub fn machine_follows_route(
+  edit machine: Machine<Int, Text, Int>,
+  targets: [Int],
+  passing: Set<Int>,
+) -> Bool {
+  claim result
+
+  spec start = machine.state
+  steps = machine.route(targets, guard => passing.has(guard)) else return true
+  for at, step in steps {
+    invariant identical(machine.table, (old machine).table)
+    invariant machine.state == state_after(steps, start, at)
+
+    prove is_step(step, machine.table.rows, machine.state, guard => passing.has(guard))
+    machine.send(step.event, guard => passing.has(guard)) catch _ { return false }
+    if machine.state != step.to { return false }
+  }
+
+  targets.has(machine.state)
+}
+
+// If sending some events takes a machine to a target, there was a route with no more steps than
+// that. So no run is shorter than a route, and "no route" means that none reaches a target.
+pub fn no_run_beats_route(
+  edit machine: Machine<Int, Text, Int>,
+  targets: [Int],
+  passing: Set<Int>,
+  events: [Text],
+) -> Bool {
+  claim result
+
+  spec start = machine.state
+  spec rows = machine.table.rows
+  route = machine.route(targets, guard => passing.has(guard))
+  var run = List<RouteStep<Int, Text>>()
+  for at, event in events {
+    invariant identical(machine.table, (old machine).table)
+    invariant run.size <= at and machine.state == state_after(run, start, run.size)
+    invariant is_run(run, rows, start, guard => passing.has(guard))
+
+    spec from = machine.state
+    machine.send(event, guard => passing.has(guard)) catch _ { continue }
+    step = RouteStep { event, to: machine.state }
+    prove is_step(step, rows, from, guard => passing.has(guard))
+    run.push(step)
+  }
+
+  proof cut_off_run_misses(run, rows, start, targets, guard => passing.has(guard))
+  not targets.has(machine.state) or (route is some(steps) and steps.size <= events.size)
+}
+
+// A search tries events by calling `next`, and only in states that can be reached. That it has no
+// other way to judge a guard is only tested.
+pub fn route_tries_reachable_states(
+  table: Table<Int, Text, Int>,
+  start: Int,
+  targets: [Int],
+  passing: Set<Int>,
+) -> Bool {
+  claim before Table<Int, Text, Int>.next(asked, state, _, _) {
+    identical(asked, table)
+      and not is_cut_off(table.rows, start, [state], guard => passing.has(guard))
+  }
+
+  table.route(start, targets, guard => passing.has(guard)) is not none
 }

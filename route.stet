@@ -18,6 +18,9 @@ pub fn Table.route(
   targets: [State],
   passes: pure fn(Guard) -> Bool uses nothing,
 ) -> List<RouteStep<State, Event>>? {
+  claim if result is some(steps) { is_best_route(steps, @rows, state, targets, passes) }
+  claim if result is none { is_cut_off(@rows, state, targets, passes) }
+
   wanted = Set.of(targets)
 
   // The search is breadth first, and tries a state's events in the order of `permitted`. So each
@@ -26,16 +29,44 @@ pub fn Table.route(
   var seen = Set.of([state])
   var at: Size = 0
   while at < visits.size {
-    if wanted.has(visits[at].state) { return retrace(visits, at) }
-    for step in @steps_from(visits[at].state, passes) {
+    invariant at <= visits.size and is_search(visits, @rows, state, passes)
+    invariant every other: State { seen.has(other) == has_visit(visits, other) }
+    invariant every i in 0..at { not targets.has(visits[i].state) }
+    invariant is_expanded(visits, at, @rows, passes)
+
+    if wanted.has(visits[at].state) {
+      proof path_is_best(visits, at, @rows, state, targets, passes)
+      return retrace(visits, at)
+    }
+
+    spec from = visits[at].state
+
+    // Events are only tried in states that a run reaches.
+    prove not is_cut_off(@rows, state, [from], passes) by {
+      path_is_run(visits, at, @rows, state, passes)
+      cut_off_run_misses(path_to(visits, at), @rows, state, [from], passes)
+    }
+
+    steps = @steps_from(visits[at].state, passes)
+    for tried, step in steps {
+      invariant at < visits.size and visits[at].state == from
+      invariant is_search(visits, @rows, state, passes)
+      invariant every other: State { seen.has(other) == has_visit(visits, other) }
+      invariant every i in 0..at { not targets.has(visits[i].state) }
+      invariant is_expanded(visits, at, @rows, passes)
+      invariant every i in 0..tried { has_visit(visits, steps[i].to) }
+
       if seen.add(step.to) {
+        proof visit_extends_search(visits, at, steps, tried, @rows, state, passes)
         visits.push(Visit { state: step.to, arrival: Arrival { from: at, event: step.event } })
       }
     }
 
+    proof visit_is_expanded(visits, at, steps, @rows, passes)
     at += 1
   }
 
+  proof search_is_cut_off(visits, @rows, state, targets, passes)
   none
 }
 
@@ -45,6 +76,9 @@ pub fn Machine.route(
   targets: [State],
   passes: pure fn(Guard) -> Bool uses nothing,
 ) -> List<RouteStep<State, Event>>? {
+  claim if result is some(steps) { is_best_route(steps, @table.rows, @state, targets, passes) }
+  claim if result is none { is_cut_off(@table.rows, @state, targets, passes) }
+
   @table.route(@state, targets, passes)
 }
 
@@ -58,31 +92,130 @@ data Arrival<Event> { from: Size, event: Event }
 fn Table.steps_from(
   self,
   state: State,
-  passes: fn(Guard) -> Bool,
+  passes: pure fn(Guard) -> Bool uses nothing,
 ) -> List<RouteStep<State, Event>> {
+  claim lists_steps(result, @rows, state, events_of(@rows, state), passes)
+
   by_event = @index.get(state) else return []
   var steps = List<RouteStep<State, Event>>()
-  for event, rows in by_event {
-    if rows.first_where(row => row.is_open(passes)) is some(row) {
-      steps.push(RouteStep { event, to: row.to })
-    }
+  for at, event in by_event.keys() {
+    invariant lists_steps(steps, @rows, state, events_of(@rows, state)[..at], passes)
+
+    prove event == events_of(@rows, state)[at]
+    proof next_event_is_listed(steps, @rows, state, at, passes)
+    to = @next(state, event, passes) catch _ { continue }
+    steps.push(RouteStep { event, to })
   }
 
   steps
 }
 
-// Follows the arrivals back from the visit at `end`, and returns their steps from the start.
+// Follows the arrivals back from the visit at `end`, and returns their steps from the start. Each
+// is from an earlier visit, so one pass finds them all.
 fn retrace<State: Copy, Event: Copy>(
   visits: [Visit<State, Event>],
   end: Size,
 ) -> List<RouteStep<State, Event>> {
+  proved require end < visits.size and leads_back(visits)
+  claim result == path_to(visits, end)
+
   var steps = List<RouteStep<State, Event>>()
-  var at = end
-  while visits[at].arrival is some(arrival) {
-    steps.push(RouteStep { event: arrival.event, to: visits[at].state })
-    at = arrival.from
+  var wanted = end
+  for at, visit in reverse visits {
+    invariant wanted < visits.size and (wanted < at or visits[wanted].arrival is none)
+    invariant path_to(visits, wanted) + steps.reversed() == path_to(visits, end)
+
+    if at == wanted and visit.arrival is some(arrival) {
+      steps.push(RouteStep { event: arrival.event, to: visit.state })
+      wanted = arrival.from
+    }
   }
 
   steps.reverse()
   steps
+}
+
+// The claims above are written in terms of these definitions, which read only the declared rows.
+
+// Sending the step's event from `state` succeeds, and leads to the step's state.
+pub spec fn is_step<State: Key + Copy, Event: Key + Copy, Guard: Copy>(
+  step: RouteStep<State, Event>,
+  rows: [Row<State, Event, Guard>],
+  state: State,
+  passes: fn(Guard) -> Bool,
+) -> Bool {
+  opaque
+  leads_to(rows, state, step.event, passes, step.to)
+}
+
+// Where a run from `start` is after `count` of its steps.
+pub spec fn state_after<State: Key + Copy, Event: Key + Copy>(
+  steps: [RouteStep<State, Event>],
+  start: State,
+  count: Int,
+) -> State {
+  if steps.get(count - 1) is some(step) { step.to } else { start }
+}
+
+pub spec fn is_run<State: Key + Copy, Event: Key + Copy, Guard: Copy>(
+  steps: [RouteStep<State, Event>],
+  rows: [Row<State, Event, Guard>],
+  start: State,
+  passes: fn(Guard) -> Bool,
+) -> Bool {
+  every at, step in steps { is_step(step, rows, state_after(steps, start, at), passes) }
+}
+
+// `a` is shorter than `b`, or is as short and has the earlier event where they first differ.
+pub spec fn is_better<State: Key + Copy, Event: Key + Copy, Guard: Copy>(
+  a: [RouteStep<State, Event>],
+  b: [RouteStep<State, Event>],
+  rows: [Row<State, Event, Guard>],
+  start: State,
+) -> Bool {
+  a.size < b.size
+    or (a.size == b.size and any at in 0..a.size {
+      a[..at] == b[..at]
+        and comes_before(a[at].event, b[at].event, events_of(rows, state_after(a, start, at)))
+    })
+}
+
+// The steps are a run that ends in a target, and no such run is better.
+pub spec fn is_best_route<State: Key + Copy, Event: Key + Copy, Guard: Copy>(
+  steps: [RouteStep<State, Event>],
+  rows: [Row<State, Event, Guard>],
+  start: State,
+  targets: [State],
+  passes: fn(Guard) -> Bool,
+) -> Bool {
+  is_run(steps, rows, start, passes)
+    and targets.has(state_after(steps, start, steps.size))
+    and every other: List<RouteStep<State, Event>> {
+      if is_run(other, rows, start, passes) and targets.has(state_after(other, start, other.size)) {
+        not is_better(other, steps, rows, start)
+      }
+    }
+}
+
+// `start` is in a group of states that has no target, and that no step leaves.
+pub spec fn is_cut_off<State: Key + Copy, Event: Key + Copy, Guard: Copy>(
+  rows: [Row<State, Event, Guard>],
+  start: State,
+  targets: [State],
+  passes: fn(Guard) -> Bool,
+) -> Bool {
+  opaque
+  any group: SpecSet<State> { group.has(start) and is_trap(group, rows, targets, passes) }
+}
+
+pub spec fn is_trap<State: Key + Copy, Event: Key + Copy, Guard: Copy>(
+  group: SpecSet<State>,
+  rows: [Row<State, Event, Guard>],
+  targets: [State],
+  passes: fn(Guard) -> Bool,
+) -> Bool {
+  (every target in targets { not group.has(target) })
+    and every state: State, step: RouteStep<State, Event> {
+      if group.has(state) and is_step(step, rows, state, passes) { group.has(step.to) }
+    }
 }

@@ -6,7 +6,7 @@
 
 pub module
 
-part route, survey, proofs/statetable
+part route, survey, proofs/route, proofs/statetable
 
 must not panic
 
