@@ -117,6 +117,7 @@ Each list names a state once, in the order of `states`. A reached state that isn
 - `send` and `next` judge no guard for another state or event, and none after the winning row. They call `passes` as many times as there are guarded rows up to and including that one. `permitted` judges only guards that sending some event would.
 - Sending a route's events in order, in the same context, succeeds at each step, visits the states that it gives and ends in a target. No shorter run reaches a target, and "no route" means that none does. No run that's as short has an earlier event at the first step where they differ.
 - A route's search tries events by calling `next`, and only in states that can be reached in that context.
+- A survey's three lists have exactly the states that are described above, once each and in that order.
 - No method of a machine swaps its table, or moves it between two states that no row joins.
 - The package's own code doesn't panic. Your `passes` still can.
 
@@ -132,7 +133,6 @@ test/misuse.sh checks that callers who try are refused.
 ## What's only tested
 
 - That the package has no call but `send` that can change a machine, and none that can change a table (test/only_send_edits.sh).
-- Surveys.
 - That a route's search judges guards in no other way than by `next`.
 - The printed messages, including a printed audit, route or survey.
 - Other types, such as tuples for states, records for events and floats or stored functions for guards, on a few examples.

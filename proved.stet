@@ -301,3 +301,7 @@ pub fn route_tries_reachable_states(
 
   table.route(start, targets, guard => passing.has(guard)) is not none
 }
+
+pub fn survey(table: Table<Int, Text, Int>, states: [Int], starts: [Int], finals: [Int]) -> Bool {
+  table.survey(states, starts, finals).stuck.is_empty()
+}

@@ -6,7 +6,7 @@
 
 pub module
 
-part route, survey, proofs/route, proofs/statetable
+part route, survey, proofs/route, proofs/statetable, proofs/survey
 
 must not panic
 

@@ -24,50 +24,150 @@ pub Survey<State: Shown> is Shown {
 // States are reported once each, in the order of `states`. Those that aren't listed come last:
 // starting states in their order, and then the rest as possible rows first lead to them.
 pub fn Table.survey(self, states: [State], starts: [State], finals: [State]) -> Survey<State> {
-  rows = possible_rows(@rows)
-  reached = spread(starts, rows.map(row => Rule { needs: [row.from], gives: row.to }))
-  can_finish = spread(finals, rows.map(row => Rule { needs: [row.to], gives: row.from }))
-  safe = spread(finals, safety_rules(rows))
+  spec possible = not_hidden(@rows)
+  spec order = states + starts + possible.map(row => row.to)
 
-  in_order = Set.of(states + starts + rows.map(row => row.to)).keys()
+  claim every state: State {
+    result.unreachable.has(state) == (states.has(state) and not is_reached(state, possible, starts))
+  }
+
+  claim every state: State {
+    result.stuck.has(state)
+      == (is_reached(state, possible, starts) and not leads_to_final(state, possible, finals))
+  }
+
+  claim every state: State {
+    result.depends_on_guards.has(state)
+      == (is_reached(state, possible, starts)
+        and not result.stuck.has(state)
+        and not is_safe(state, possible, finals))
+  }
+
+  claim follows(result.unreachable, states)
+  claim follows(result.stuck, order) and follows(result.depends_on_guards, order)
+
+  rows = possible_rows(@rows)
+  reached = reached_states(rows, starts)
+  can_finish = finishing_states(rows, finals)
+  safe = safe_states(rows, finals)
+
+  candidates = states + starts + rows.map(row => row.to)
+  proof reached_is_named(rows, starts)
   Survey {
-    unreachable: Set.of(states).keys().filter(state => not reached.has(state)),
-    stuck: in_order.filter(state => reached.has(state) and not can_finish.has(state)),
-    depends_on_guards: in_order.filter(
-      state => reached.has(state) and can_finish.has(state) and not safe.has(state)
+    unreachable: once_each(states, state => not reached.has(state)),
+    stuck: once_each(candidates, state => reached.has(state) and not can_finish.has(state)),
+    depends_on_guards: once_each(
+      candidates,
+      state => reached.has(state) and can_finish.has(state) and not safe.has(state),
     ),
   }
+}
+
+// Lists the states that are wanted, in the order in which they first appear.
+fn once_each<State: Key + Copy>(states: [State], is_wanted: fn(State) -> Bool) -> List<State> {
+  claim every state: State {
+    result.has(state) == (states.has(state) and is_wanted(state))
+  }
+
+  claim follows(result, states)
+
+  var kept = Set<State>()
+  for at, state in states {
+    invariant every other: State {
+      kept.has(other) == (states[..at].has(other) and is_wanted(other))
+    }
+
+    invariant follows(kept.keys(), states)
+
+    if is_wanted(state) { kept.add(state) }
+  }
+
+  kept.keys()
 }
 
 fn possible_rows<State: Key + Copy, Event: Key + Copy, Guard: Copy>(
   rows: [Row<State, Event, Guard>],
 ) -> List<Row<State, Event, Guard>> {
+  claim identical(result[..], not_hidden(rows))
+
   hidden = Set.of(hidden_rows(rows).map(row => row.position))
   var possible = List<Row<State, Event, Guard>>()
   for position, row in rows {
+    invariant identical(possible[..], not_hidden(rows[..position]))
+
+    prove hidden.has(position)
+      == (find_unguarded(rows, row.from, row.event) is some(first) and first < position)
+    prove hidden.has(position)
+      == (find_unguarded(rows[..position], row.from, row.event) is not none)
     if not hidden.has(position) { possible.push(row) }
   }
 
   possible
 }
 
-// Once all of the states in `needs` have been found, so is `gives`.
-data Rule<State> { needs: List<State>, gives: State }
+fn reached_states<State: Key + Copy, Event: Key + Copy, Guard: Copy>(
+  rows: [Row<State, Event, Guard>],
+  starts: [State],
+) -> Set<State> {
+  claim every state: State { result.has(state) == is_reached(state, rows, starts) }
+
+  rules = rows.map(row => Rule { needs: [row.from], gives: row.to })
+  prove every group: SpecSet<State> { obeys(group, rules) == has_successors(group, rows) }
+  spread(starts, rules)
+}
+
+fn finishing_states<State: Key + Copy, Event: Key + Copy, Guard: Copy>(
+  rows: [Row<State, Event, Guard>],
+  finals: [State],
+) -> Set<State> {
+  claim every state: State { result.has(state) == leads_to_final(state, rows, finals) }
+
+  rules = rows.map(row => Rule { needs: [row.to], gives: row.from })
+  prove every group: SpecSet<State> { obeys(group, rules) == has_predecessors(group, rows) }
+  spread(finals, rules)
+}
 
 // An event that has a row with no guard is always accepted, but any of its possible rows may win.
-fn safety_rules<State: Key + Copy + Owned, Event: Key + Copy + Owned, Guard: Copy + Owned>(
+fn safe_states<State: Key + Copy + Owned, Event: Key + Copy + Owned, Guard: Copy + Owned>(
   rows: [Row<State, Event, Guard>],
-) -> List<Rule<State>> {
+  finals: [State],
+) -> Set<State> {
+  claim every state: State { result.has(state) == is_safe(state, rows, finals) }
+
   table = Table.new(rows)
-  rows.filter(row => row.guard is none).map(fallback => Rule {
-    needs: look_up(table.index, fallback.from, fallback.event).map(row => row.to),
-    gives: fallback.from,
-  })
+  var rules = List<Rule<State>>()
+  for at, row in rows {
+    invariant every group: SpecSet<State> {
+      obeys(group, rules) == every i in 0..at {
+        if is_sure_of(group, rows[i], rows) { group.has(rows[i].from) }
+      }
+    }
+
+    if row.guard is none {
+      rule = Rule {
+        needs: look_up(table.index, row.from, row.event).map(each => each.to),
+        gives: row.from,
+      }
+
+      prove every group: SpecSet<State> {
+        has_all(group, rule.needs) == is_sure_of(group, row, rows)
+      }
+
+      rules.push(rule)
+    }
+  }
+
+  spread(finals, rules)
 }
+
+// Once all of the states in `needs` have been found, so is `gives`.
+data Rule<State> { needs: List<State>, gives: State }
 
 // Finds the seeds, and every state that the rules give from there. A rule waits for the first state
 // that it lacks, and then carries on from that one, so the time grows only with the rules' sizes.
 fn spread<State: Key + Copy>(seeds: [State], rules: [Rule<State>]) -> Set<State> {
+  claim every state: State { result.has(state) == is_given(state, seeds, rules) }
+
   var found = Set.of(seeds)
 
   // `met` has how many of each rule's needs are behind it. The others hold positions in `rules`.
@@ -75,6 +175,32 @@ fn spread<State: Key + Copy>(seeds: [State], rules: [Rule<State>]) -> Set<State>
   var to_try = List.filled_by(rules.size, at => at)
   var waiting = Map<State, List<Size>>()
   while to_try.pop() is some(at) {
+    invariant met.size == rules.size
+    invariant every i in to_try { 0 <= i < rules.size }
+    invariant every _, ats in waiting {
+      every i in ats { i < rules.size }
+    }
+
+    invariant every seed in seeds { found.has(seed) }
+    invariant every state: State {
+      if found.has(state) { is_given(state, seeds, rules) }
+    }
+
+    invariant every i, rule in rules {
+      every k, need in rule.needs {
+        if k < met[i] { found.has(need) }
+      }
+    }
+
+    invariant every i, rule in rules {
+      found.has(rule.gives)
+        or to_try.has(i)
+        or (rule.needs.get(met[i]) is some(need)
+          and not found.has(need)
+          and waiting.get(need) is some(ats)
+          and ats.has(i))
+    }
+
     rule = rules[at]
     if rule.needs.get(met[at]) is some(need) {
       if found.has(need) {
@@ -88,5 +214,97 @@ fn spread<State: Key + Copy>(seeds: [State], rules: [Rule<State>]) -> Set<State>
     }
   }
 
+  spec group = SpecSet.of(found.keys())
+  prove every state: State { group.has(state) == found.has(state) }
+  prove has_all(group, seeds) and obeys(group, rules)
   found
+}
+
+// The claims above are written in terms of these definitions, which read only the declared rows.
+// To say that no other state is reached, or safe, they say that a state is so if it's in every
+// group of states that obeys the rule.
+
+// The rows that don't come after one with no guard for the same state and event.
+pub spec fn not_hidden<State: Key + Copy, Event: Key + Copy, Guard: Copy>(
+  rows: [Row<State, Event, Guard>],
+) -> [Row<State, Event, Guard>] {
+  last = rows.last() else return []
+  earlier = rows[..rows.size - 1]
+  if find_unguarded(earlier, last.from, last.event) is none {
+    not_hidden(earlier) + [last]
+  } else {
+    not_hidden(earlier)
+  }
+}
+
+pub spec fn has_all<State: Key + Copy>(group: SpecSet<State>, states: [State]) -> Bool {
+  every state in states { group.has(state) }
+}
+
+pub spec fn has_successors<State: Key + Copy, Event: Key + Copy, Guard: Copy>(
+  group: SpecSet<State>,
+  rows: [Row<State, Event, Guard>],
+) -> Bool {
+  every row in rows {
+    if group.has(row.from) { group.has(row.to) }
+  }
+}
+
+pub spec fn has_predecessors<State: Key + Copy, Event: Key + Copy, Guard: Copy>(
+  group: SpecSet<State>,
+  rows: [Row<State, Event, Guard>],
+) -> Bool {
+  every row in rows {
+    if group.has(row.to) { group.has(row.from) }
+  }
+}
+
+// It's a starting state, or a chain of rows leads to it from one.
+pub spec fn is_reached<State: Key + Copy, Event: Key + Copy, Guard: Copy>(
+  state: State,
+  rows: [Row<State, Event, Guard>],
+  starts: [State],
+) -> Bool {
+  every group: SpecSet<State> {
+    if has_all(group, starts) and has_successors(group, rows) { group.has(state) }
+  }
+}
+
+// It's a final state, or a chain of rows leads from it to one.
+pub spec fn leads_to_final<State: Key + Copy, Event: Key + Copy, Guard: Copy>(
+  state: State,
+  rows: [Row<State, Event, Guard>],
+  finals: [State],
+) -> Bool {
+  every group: SpecSet<State> {
+    if has_all(group, finals) and has_predecessors(group, rows) { group.has(state) }
+  }
+}
+
+// The row has no guard, and every row for its state and event leads into the group.
+pub spec fn is_sure_of<State: Key + Copy, Event: Key + Copy, Guard: Copy>(
+  group: SpecSet<State>,
+  row: Row<State, Event, Guard>,
+  rows: [Row<State, Event, Guard>],
+) -> Bool {
+  row.guard is none and every other in rows_for(rows, row.from, row.event) { group.has(other.to) }
+}
+
+pub spec fn has_sure_predecessors<State: Key + Copy, Event: Key + Copy, Guard: Copy>(
+  group: SpecSet<State>,
+  rows: [Row<State, Event, Guard>],
+) -> Bool {
+  every row in rows {
+    if is_sure_of(group, row, rows) { group.has(row.from) }
+  }
+}
+
+pub spec fn is_safe<State: Key + Copy, Event: Key + Copy, Guard: Copy>(
+  state: State,
+  rows: [Row<State, Event, Guard>],
+  finals: [State],
+) -> Bool {
+  every group: SpecSet<State> {
+    if has_all(group, finals) and has_sure_predecessors(group, rows) { group.has(state) }
+  }
 }
