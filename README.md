@@ -118,6 +118,8 @@ Each list names a state once, in the order of `states`. A reached state that isn
 - Sending a route's events in order, in the same context, succeeds at each step, visits the states that it gives and ends in a target. No shorter run reaches a target, and "no route" means that none does. No run that's as short has an earlier event at the first step where they differ.
 - A route's search tries events by calling `next`, and only in states that can be reached in that context.
 - A survey's three lists have exactly the states that are described above, once each and in that order.
+- Whatever the events and contexts, a machine that begins in one of a survey's starting states never enters an unreachable state, and never gets from a stuck state to a final one.
+- From any state that such a machine can enter and that the survey doesn't report, there's a route to a final state in every context.
 - No method of a machine swaps its table, or moves it between two states that no row joins.
 - The package's own code doesn't panic. Your `passes` still can.
 
