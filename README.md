@@ -121,7 +121,7 @@ Each list names a state once, in the order of `states`. A reached state that isn
 - Whatever the events and contexts, a machine that begins in one of a survey's starting states never enters an unreachable state, and never gets from a stuck state to a final one.
 - From any state that such a machine can enter and that the survey doesn't report, there's a route to a final state in every context.
 - No method of a machine swaps its table, or moves it between two states that no row joins.
-- The package's own code doesn't panic. Your `passes` still can.
+- The package's own code doesn't panic. Your `passes` still can. A survey always ends, and so does a route's search if `passes` does.
 
 The proofs cover every table, for Int states, Text events and Int guards with any set of them passing (proved.stet). Those about what a single call returns or changes also cover the demo's types. Other types run the same generic code, but aren't proved.
 

@@ -20,6 +20,7 @@ pub fn Table.route(
 ) -> List<RouteStep<State, Event>>? {
   claim if result is some(steps) { is_best_route(steps, @rows, state, targets, passes) }
   claim if result is none { is_cut_off(@rows, state, targets, passes) }
+  claim terminates
 
   wanted = Set.of(targets)
 
@@ -33,7 +34,9 @@ pub fn Table.route(
     invariant every other: State { seen.has(other) == has_visit(visits, other) }
     invariant every i in 0..at { not targets.has(visits[i].state) }
     invariant is_expanded(visits, at, @rows, passes)
+    decreases @rows.count(row => not seen.has(row.to)) + visits.size - at
 
+    spec work_left = @rows.count(row => not seen.has(row.to)) + visits.size
     if wanted.has(visits[at].state) {
       proof path_is_best(visits, at, @rows, state, targets, passes)
       return retrace(visits, at)
@@ -55,7 +58,10 @@ pub fn Table.route(
       invariant every i in 0..at { not targets.has(visits[i].state) }
       invariant is_expanded(visits, at, @rows, passes)
       invariant every i in 0..tried { has_visit(visits, steps[i].to) }
+      invariant @rows.count(row => not seen.has(row.to)) + visits.size <= work_left
 
+      prove steps.has(step) and is_step(step, @rows, from, passes)
+      prove any row in @rows { row.to == step.to }
       if seen.add(step.to) {
         proof visit_extends_search(visits, at, steps, tried, @rows, state, passes)
         visits.push(Visit { state: step.to, arrival: Arrival { from: at, event: step.event } })

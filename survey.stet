@@ -45,6 +45,7 @@ pub fn Table.survey(self, states: [State], starts: [State], finals: [State]) -> 
 
   claim follows(result.unreachable, states)
   claim follows(result.stuck, order) and follows(result.depends_on_guards, order)
+  claim terminates
 
   rows = possible_rows(@rows)
   reached = reached_states(rows, starts)
@@ -176,6 +177,7 @@ fn spread<State: Key + Copy>(seeds: [State], rules: [Rule<State>]) -> Set<State>
   var waiting = Map<State, List<Size>>()
   while to_try.pop() is some(at) {
     invariant met.size == rules.size
+    invariant every i, rule in rules { met[i] <= rule.needs.size }
     invariant every i in to_try { 0 <= i < rules.size }
     invariant every _, ats in waiting {
       every i in ats { i < rules.size }
@@ -200,6 +202,12 @@ fn spread<State: Key + Copy>(seeds: [State], rules: [Rule<State>]) -> Set<State>
           and waiting.get(need) is some(ats)
           and ats.has(i))
     }
+
+    decreases (
+      rules.count(rule => not found.has(rule.gives)),
+      rules.sum(rule => rule.needs.size) - met.sum(),
+      to_try.size,
+    )
 
     rule = rules[at]
     if rule.needs.get(met[at]) is some(need) {
