@@ -30,19 +30,20 @@ pub fn Table.route(
   var seen = Set.of([state])
   var at: Size = 0
   while at < visits.size {
+    // Each visit was seen by its best route, and none of those before `at` is a target.
     invariant at <= visits.size and is_search(visits, @rows, state, passes)
-    invariant every other: State { seen.has(other) == has_visit(visits, other) }
     invariant every i in 0..at { not targets.has(visits[i].state) }
+    invariant every other: State { seen.has(other) == has_visit(visits, other) }
     invariant is_expanded(visits, at, @rows, passes)
     decreases @rows.count(row => not seen.has(row.to)) + visits.size - at
 
-    spec work_left = @rows.count(row => not seen.has(row.to)) + visits.size
     if wanted.has(visits[at].state) {
       proof path_is_best(visits, at, @rows, state, targets, passes)
       return retrace(visits, at)
     }
 
     spec from = visits[at].state
+    spec work_left = @rows.count(row => not seen.has(row.to)) + visits.size
 
     // Events are only tried in states that a run reaches.
     prove not is_cut_off(@rows, state, [from], passes) by {
@@ -52,12 +53,7 @@ pub fn Table.route(
 
     steps = @steps_from(visits[at].state, passes)
     for tried, step in steps {
-      invariant at < visits.size and visits[at].state == from
-      invariant is_search(visits, @rows, state, passes)
       invariant every other: State { seen.has(other) == has_visit(visits, other) }
-      invariant every i in 0..at { not targets.has(visits[i].state) }
-      invariant is_expanded(visits, at, @rows, passes)
-      invariant every i in 0..tried { has_visit(visits, steps[i].to) }
       invariant @rows.count(row => not seen.has(row.to)) + visits.size <= work_left
 
       prove steps.has(step) and is_step(step, @rows, from, passes)
@@ -105,9 +101,6 @@ fn Table.steps_from(
   by_event = @index.get(state) else return []
   var steps = List<RouteStep<State, Event>>()
   for at, event in by_event.keys() {
-    invariant lists_steps(steps, @rows, state, events_of(@rows, state)[..at], passes)
-
-    prove event == events_of(@rows, state)[at]
     proof next_event_is_listed(steps, @rows, state, at, passes)
     to = @next(state, event, passes) catch _ { continue }
     steps.push(RouteStep { event, to })

@@ -94,12 +94,8 @@ fn possible_rows<State: Key + Copy, Event: Key + Copy, Guard: Copy>(
   hidden = Set.of(hidden_rows(rows).map(row => row.position))
   var possible = List<Row<State, Event, Guard>>()
   for position, row in rows {
-    invariant identical(possible[..], not_hidden(rows[..position]))
-
     prove hidden.has(position)
       == (find_unguarded(rows, row.from, row.event) is some(first) and first < position)
-    prove hidden.has(position)
-      == (find_unguarded(rows[..position], row.from, row.event) is not none)
     if not hidden.has(position) { possible.push(row) }
   }
 
@@ -150,10 +146,6 @@ fn safe_states<State: Key + Copy + Owned, Event: Key + Copy + Owned, Guard: Copy
         gives: row.from,
       }
 
-      prove every group: SpecSet<State> {
-        has_all(group, rule.needs) == is_sure_of(group, row, rows)
-      }
-
       rules.push(rule)
     }
   }
@@ -194,6 +186,7 @@ fn spread<State: Key + Copy>(seeds: [State], rules: [Rule<State>]) -> Set<State>
       }
     }
 
+    // No rule is forgotten. Each has given its state, is still to be tried, or is waiting.
     invariant every i, rule in rules {
       found.has(rule.gives)
         or to_try.has(i)

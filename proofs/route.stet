@@ -123,14 +123,7 @@ proof fn next_event_is_listed<State: Key + Copy, Event: Key + Copy, Guard: Copy>
     lists_steps(steps, rows, state, events[..count + 1], passes)
   }
 
-  prove every i in 0..count + 1 { events.find(events[i]) == i }
-  prove every step in steps { steps.has(step) and events[..count].has(step.event) }
   prove every step in steps { comes_before(step.event, event, events) }
-  prove every other: Event {
-    events[..count + 1].has(other) == (events[..count].has(other) or other == event)
-  }
-
-  prove not events[..count].has(event)
 }
 
 proof fn visit_extends_search<State: Key + Copy, Event: Key + Copy, Guard: Copy>(
@@ -187,7 +180,6 @@ proof fn path_is_run<State: Key + Copy, Event: Key + Copy, Guard: Copy>(
   claim state_after(path_to(visits, at), start, path_to(visits, at).size) == visits[at].state
 
   arrival = visits[at].arrival else return
-  prove is_next_visit(visits[at], visits[..at], rows, passes)
   path_is_run(visits, arrival.from, rows, start, passes)
 }
 
@@ -261,7 +253,6 @@ proof fn search_is_cut_off<State: Key + Copy, Event: Key + Copy, Guard: Copy>(
 
   group = SpecSet.of(visits.map(visit => visit.state))
   prove every state: State { group.has(state) == has_visit(visits, state) }
-  prove group.has(start) and is_trap(group, rows, targets, passes)
 }
 
 internal proof fn cut_off_run_misses<State: Key + Copy, Event: Key + Copy, Guard: Copy>(

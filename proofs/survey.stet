@@ -60,9 +60,6 @@ internal proof fn winning_row_is_possible<State: Key + Copy, Event: Key + Copy, 
   }
 
   possible_rows_come_first(rows, state, event)
-  at = rows_for(rows, state, event).find_where(row => not row.is_blocked(passes)) else return
-  possible = rows_for(not_hidden(rows), state, event)
-  prove at < possible.size and possible[at].to == rows_for(rows, state, event)[at].to
 }
 
 // In any context, an event that's sure of a group takes a step into it.
@@ -82,10 +79,7 @@ proof fn sure_event_has_step<State: Key + Copy, Event: Key + Copy, Guard: Copy>(
 
   possible_rows_come_first(rows, sure.from, sure.event)
   possible = rows_for(not_hidden(rows), sure.from, sure.event)
-  prove any row in possible { row.guard is none }
   winner = possible.find_where(row => not row.is_blocked(passes)) else return
-  prove rows_for(rows, sure.from, sure.event).find_where(row => not row.is_blocked(passes))
-    == winner
   prove is_step(RouteStep { event: sure.event, to: possible[winner].to }, rows, sure.from, passes)
 }
 
@@ -109,6 +103,7 @@ proof fn trap_has_no_safe_state<State: Key + Copy, Event: Key + Copy, Guard: Cop
     sure_event_has_step(outside, at, rows, passes)
   }
 
+  // So this is a group that obeys the rule, and doesn't have the state.
   prove has_all(outside, finals)
     and has_sure_predecessors(outside, possible)
     and not outside.has(state)
