@@ -8,7 +8,7 @@ None.
 2. If several rows pass, the one that I declared first wins.
 3. A refused event changes nothing.
 4. A refusal tells me the truth: either no row applies, or these are all the guards that failed.
-5. An event is listed as permitted exactly when sending it in the same context would succeed.
+5. An event is listed as permitted exactly when sending it in the same context would succeed. So one that would be ignored is listed.
 6. The audit finds every pair that has no row and, apart from those, every pair that has only guarded rows. It reports no other pair. It also reports every unlisted row and every hidden row, and no other row.
 7. Taking an event judges no guard after the winning row, or for another state or event.
 8. The function that judges my guards can't have effects.
@@ -20,13 +20,18 @@ None.
 14. Finding a route judges only guards that sending an event would, in states that can be reached in that context.
 15. Whatever the events and contexts, a machine that begins in one of a survey's starting states never enters an unreachable state, and never gets from a stuck state to a final one.
 16. From any state that such a machine can enter and that the survey doesn't report, there's a route to a final state in every context.
+17. An event that's ignored leaves the machine in its state, and no guard is judged for it.
+18. Where a state has a row for an event, the list of events to ignore makes no difference to what sending it does.
+
+An event is *ignored* in a state if it's in the table's list of events to ignore, and the state has no row for it.
 
 A row is *unlisted* if its state, event or next state isn't in the lists that the audit was given. It's *hidden* if it comes after a row with no guard for the same state and event.
 
 ## Other rules
 - A guard that's on several rows for the same state and event is judged, and named in a refusal, once for each row.
-- A state with no rows is allowed, even as a starting state. It refuses every event.
+- A state with no rows is allowed, even as a starting state. It refuses every event that the table doesn't ignore.
 - States and events must be able to key a Map. One that holds a float, a Map or a Set doesn't compile, even if it has `==`.
 - An audit with no unlisted or hidden row prints just its two lists of pairs. Otherwise it goes on to give each reported row's position, state, event and next state, and what's wrong with it.
 - An audit's time grows only with the number of rows plus the number of pairs.
+- Sending an event or finding a route takes no longer when the list of events to ignore is long.
 - A possible row counts toward the order of a survey's unlisted states even if its own state isn't reached.
