@@ -90,7 +90,7 @@ data Visit<State, Event> { state: State, arrival: Arrival<Event>? }
 // `from` is the position of the earlier visit, whose state `event` leads on from.
 data Arrival<Event> { from: Size, event: Event }
 
-// Lists each permitted event, in order, with the state that it leads to.
+// Lists each permitted event that has a row, in order, with the state that it leads to.
 fn Table.steps_from(
   self,
   state: State,

@@ -17,7 +17,7 @@ pub data Row<State, Event, Guard> { from: State, event: Event, guard: Guard? = n
 pub data Refusal<State, Event, Guard> { state: State, event: Event, reason: Reason<Guard> }
 
 pub type Reason<Guard> =
-  // The table has no row for this state and event.
+  // The table has no row for this state and event, and doesn't ignore the event.
   | no_row
   // It has some, and every one's guard failed. These are the guards, in the table's order.
   | guards_failed(List<Guard>)
@@ -42,18 +42,26 @@ type RowIndex<State: Key, Event: Key, Guard> =
 // A table never changes, and can be a constant.
 pub type Table<State: Key + Copy + Owned, Event: Key + Copy + Owned, Guard: Copy + Owned> {
   pub readonly rows: List<Row<State, Event, Guard>>,
+  // The events to ignore in a state that has no row for them, just as they were given.
+  pub readonly ignored: List<Event>,
   index: RowIndex<State, Event, Guard>,
+  ignored_set: Set<Event>,
 }
   claim every state: State, event: Event {
     identical(look_up(@index, state, event), rows_for(@rows, state, event))
   }
 
   claim every state: State { indexed_events(@index, state) == events_of(@rows, state) }
+  claim @ignored_set.keys() == without_repeats(@ignored)
 
 // Any list of rows makes a table. Of those that have the same state and event, the first that
-// passes wins, so one with no guard hides any that come after it.
-pub fn Table.new(rows: [Row<State, Event, Guard>]) -> Table<State, Event, Guard> {
-  claim identical(result.rows[..], rows)
+// passes wins, so one with no guard hides any that come after it. An event in `ignored`
+// succeeds and goes nowhere in any state that has no row for it.
+pub fn Table.new(
+  rows: [Row<State, Event, Guard>],
+  ignored: [Event] = [],
+) -> Table<State, Event, Guard> {
+  claim identical(result.rows[..], rows) and identical(result.ignored[..], ignored)
 
   var index = RowIndex<State, Event, Guard>()
   for at, row in rows {
@@ -66,22 +74,27 @@ pub fn Table.new(rows: [Row<State, Event, Guard>]) -> Table<State, Event, Guard>
     index.get_or_insert(row.from, Map()).get_or_insert(row.event, []).push(row)
   }
 
-  Table { rows, index }
+  Table { rows, ignored, index, ignored_set: Set.of(ignored) }
 }
 
 // Returns the state that `event` leads to from `state`, by the first row that passes. Guards are
-// judged in the table's order, and none is judged after that row.
+// judged in the table's order, and none is judged after that row. An ignored event leads to
+// `state`.
 pub fn Table.next(
   self,
   state: State,
   event: Event,
   passes: pure fn(Guard) -> Bool uses nothing,
 ) -> State fails Refusal<State, Event, Guard> {
-  claim succeeds == can_take(@rows, state, event, passes)
-  claim if succeeds { leads_to(@rows, state, event, passes, result) }
+  spec is_stray = is_ignored(@rows, @ignored, state, event)
+
+  claim succeeds == (is_stray or can_take(@rows, state, event, passes))
+  claim if succeeds {
+    if is_stray { result == state } else { leads_to(@rows, state, event, passes, result) }
+  }
 
   // It never makes up a move, or gets past a guard that failed.
-  claim if succeeds {
+  claim if succeeds and not (is_stray and result == state) {
     any row in @rows {
       row.from == state
         and row.event == event
@@ -93,14 +106,41 @@ pub fn Table.next(
   claim if fails Refusal(refusal) { explains(refusal, @rows, state, event, passes) }
 
   rows = look_up(@index, state, event)
-  if rows.is_empty() { fail Refusal { state, event, reason: :no_row } }
+  if rows.is_empty() {
+    if @ignored_set.has(event) { return state }
+    fail Refusal { state, event, reason: :no_row }
+  }
+
   if rows.first_where(row => row.is_open(passes)) is some(row) { return row.to }
   fail Refusal { state, event, reason: :guards_failed(rows.filter_map(row => row.guard)) }
 }
 
 // Lists the events that `next` would accept from `state`, once each. They're in the order in which
-// the state's rows first name them.
+// the state's rows first name them, and then those that it ignores are in the order of `ignored`.
 pub fn Table.permitted(
+  self,
+  state: State,
+  passes: pure fn(Guard) -> Bool uses nothing,
+) -> List<Event> {
+  claim every event: Event {
+    result.has(event)
+      == (is_ignored(@rows, @ignored, state, event) or can_take(@rows, state, event, passes))
+  }
+
+  claim has_no_repeats(result)
+  claim result
+    == events_of(@rows, state).filter(event => can_take(@rows, state, event, passes))
+      + ignored_in(@rows, @ignored, state)
+
+  var events = @permitted_by_rows(state, passes)
+  for event in @ignored_set {
+    if look_up(@index, state, event).is_empty() { events.push(event) }
+  }
+
+  events
+}
+
+fn Table.permitted_by_rows(
   self,
   state: State,
   passes: pure fn(Guard) -> Bool uses nothing,
@@ -130,7 +170,7 @@ pub fn Table.permitted(
 
 // The gaps and slips in a table. No pair is in both lists of pairs.
 pub data Audit<State, Event> {
-  // These have no row, so they're always refused.
+  // These have no row, so they're always refused, unless the table ignores the event.
   unhandled: List<(State, Event)>,
   // These have rows, but every one has a guard. They're refused whenever all of those fail, and an
   // audit can't tell whether that can happen.
@@ -333,13 +373,15 @@ pub fn Machine.new(
   Machine { table, state }
 }
 
-// Takes an event, by the first row that passes. If it's refused, nothing changes.
+// Takes an event, by the first row that passes. If it's refused or ignored, nothing changes.
 pub fn Machine.send(edit self, event: Event, passes: pure fn(Guard) -> Bool uses nothing)
     fails Refusal<State, Event, Guard> {
-  claim succeeds == can_take(@table.rows, old @state, event, passes)
-  claim if succeeds { leads_to(@table.rows, old @state, event, passes, @state) }
+  spec is_stray = is_ignored((old @table).rows, (old @table).ignored, old @state, event)
+
+  claim succeeds == (is_stray or can_take(@table.rows, old @state, event, passes))
+  claim if succeeds and not is_stray { leads_to(@table.rows, old @state, event, passes, @state) }
   claim if fails Refusal(refusal) { explains(refusal, @table.rows, @state, event, passes) }
-  claim if fails { identical(self, old self) }
+  claim if fails or is_stray { identical(self, old self) }
   claim identical(@table, old @table)
 
   @state = @table.next(@state, event, passes)
@@ -348,12 +390,15 @@ pub fn Machine.send(edit self, event: Event, passes: pure fn(Guard) -> Bool uses
 // Lists the events that `send` would accept now, in the same order as `Table.permitted`.
 pub fn Machine.permitted(self, passes: pure fn(Guard) -> Bool uses nothing) -> List<Event> {
   claim every event: Event {
-    result.has(event) == can_take(@table.rows, @state, event, passes)
+    result.has(event)
+      == (is_ignored(@table.rows, @table.ignored, @state, event)
+        or can_take(@table.rows, @state, event, passes))
   }
 
   claim has_no_repeats(result)
   claim result
     == events_of(@table.rows, @state).filter(event => can_take(@table.rows, @state, event, passes))
+      + ignored_in(@table.rows, @table.ignored, @state)
 
   @table.permitted(@state, passes)
 }
@@ -380,7 +425,7 @@ spec fn indexed_events<State: Key, Event: Key + Copy, Guard>(
 }
 
 // The claims above are written in terms of these definitions, which are never compiled. They read
-// only the rows as they were declared, and share nothing with the code that they judge.
+// only the rows and lists as they were given, and share nothing with the code that they judge.
 
 pub spec fn rows_for<State: Key + Copy, Event: Key + Copy, Guard: Copy>(
   rows: [Row<State, Event, Guard>],
@@ -403,6 +448,34 @@ pub spec fn events_of<State: Key + Copy, Event: Key + Copy, Guard: Copy>(
   last = rows.last() else return []
   earlier = events_of(rows[..rows.size - 1], state)
   if last.from == state and not earlier.has(last.event) { earlier + [last.event] } else { earlier }
+}
+
+// The event is in the list, and the state has no row for it.
+pub spec fn is_ignored<State: Key + Copy, Event: Key + Copy, Guard: Copy>(
+  rows: [Row<State, Event, Guard>],
+  ignored: [Event],
+  state: State,
+  event: Event,
+) -> Bool {
+  ignored.has(event) and rows_for(rows, state, event).size == 0
+}
+
+// The events that are ignored in a state, once each, in the order in which the list first has them.
+pub spec fn ignored_in<State: Key + Copy, Event: Key + Copy, Guard: Copy>(
+  rows: [Row<State, Event, Guard>],
+  ignored: [Event],
+  state: State,
+) -> [Event] {
+  without_repeats(ignored).filter(event => is_ignored(rows, ignored, state, event))
+}
+
+pub spec fn without_repeats<T: Key + Copy>(items: [T]) -> [T] {
+  claim has_no_repeats(result)
+  claim every item: T { result.has(item) == items.has(item) }
+
+  last = items.last() else return []
+  earlier = without_repeats(items[..items.size - 1])
+  if earlier.has(last) { earlier } else { earlier + [last] }
 }
 
 pub spec fn Row.is_blocked(self, passes: fn(Guard) -> Bool) -> Bool {

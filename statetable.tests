@@ -825,3 +825,72 @@ test "what a survey says holds for a machine in any run, and in every context" (
     expect not (was_stuck and finals.has(machine.state))
   }
 }
+
+const stray_rows: List<Row<Text, Text, Text>> = [
+  Row { from: "closed", event: "press", guard: "at_floor", to: "open" },
+  Row { from: "open", event: "timer", to: "closed" },
+]
+
+const timer_table = Table.new(stray_rows, ignored: ["timer"])
+
+test "an ignored event succeeds and goes nowhere, unless the state has a row for it" {
+  var doors = Machine.new(Frozen.of(timer_table), "closed")
+  states = ["timer", "press", "timer", "timer"].map(event => {
+    doors.send(event, _ => true)
+    doors.state
+  })
+
+  expect states == ["closed", "open", "closed", "closed"]
+}
+
+test "an event that isn't in the list is still refused" {
+  var doors = Machine.new(Frozen.of(timer_table), "open")
+  expect doors.send("press", _ => true) fails Refusal { reason: :no_row, .. }
+  expect doors.state == "open"
+}
+
+test "a table gives its list back, and an event in it is still refused if its guards fail" {
+  table = Frozen.of(Table.new(stray_rows, ignored: ["press", "timer", "press"]))
+  expect table.ignored == ["press", "timer", "press"]
+
+  var closed = Machine.new(table, "closed"), open = Machine.new(table, "open")
+  expect closed.send("press", _ => false) fails Refusal { reason: :guards_failed(["at_floor"]), .. }
+  open.send("press", guard => panic("judged {guard}"))
+  expect closed.state == "closed" and open.state == "open"
+}
+
+test "an event that no row names is ignored in every state, even one with no rows" {
+  table = Table.new(stray_rows, ignored: ["ping"])
+  state = each("closed", "open", "broken")
+  expect table.next(state, "ping", guard => panic("judged {guard}")) == state
+  expect table.next("closed", "timer", _ => true) fails Refusal { reason: :no_row, .. }
+}
+
+test "with an empty list, or with no list, nothing is ignored" {
+  for table in [Table.new(stray_rows, ignored: []), Table.new(stray_rows)] {
+    expect table.ignored == []
+    expect table.next("closed", "timer", _ => true) fails Refusal { reason: :no_row, .. }
+  }
+}
+
+test "ignored events are permitted, once each, after those that have rows" {
+  table = Frozen.of(Table.new(stray_rows, ignored: ["ping", "timer", "press", "ping"]))
+  doors = Machine.new(table, "closed")
+  expect doors.permitted(_ => true) == ["press", "ping", "timer"]
+  expect doors.permitted(_ => false) == ["ping", "timer"]
+  expect table.permitted("open", _ => false) == ["timer", "ping", "press"]
+  expect table.permitted("broken", _ => false) == ["ping", "timer", "press"]
+}
+
+test "an audit, a route and a survey look only at rows" {
+  table = Table.new(stray_rows, ignored: ["timer", "ping"])
+  expect table.audit(["closed", "open"], ["press", "timer"]) == Audit<Text, Text> {
+    unhandled: [("closed", "timer"), ("open", "press")],
+    guarded_only: [("closed", "press")],
+  }
+
+  expect pairs(table.route("closed", ["open"], _ => true)) == some([("press", "open")])
+  expect table.route("closed", ["open"], _ => false) is none
+  expect table.survey(["closed", "open"], ["closed"], ["open"])
+    == Survey<Text> { unreachable: [], stuck: [], depends_on_guards: ["closed"] }
+}
