@@ -308,7 +308,13 @@ type SmallRow = Row<Small, Small, Small>
 type Outcome = moved(Small) | refused(Reason<Small>)
 
 // The plain version, which reads every row from the top.
-fn scan(rows: [SmallRow], state: Small, event: Small, passing: [Small]) -> Outcome {
+fn scan(
+  rows: [SmallRow],
+  state: Small,
+  event: Small,
+  passing: [Small],
+  ignored: [Small] = [],
+) -> Outcome {
   var failed = List<Small>()
   for row in rows {
     if row.from != state or row.event != event { continue }
@@ -317,28 +323,38 @@ fn scan(rows: [SmallRow], state: Small, event: Small, passing: [Small]) -> Outco
     failed.push(guard)
   }
 
-  :refused(if failed.is_empty() { :no_row } else { :guards_failed(failed) })
+  if not failed.is_empty() { return :refused(:guards_failed(failed)) }
+  if ignored.has(event) { :moved(state) } else { :refused(:no_row) }
 }
 
-test "the index agrees with reading every row" (rows: List<SmallRow>, passing: List<Small>) {
-  table = Table.new(rows)
+test "the index agrees with reading every row" (
+  rows: List<SmallRow>,
+  ignored: List<Small>,
+  passing: List<Small>,
+) {
+  table = Table.new(rows, ignored)
+  expect table.ignored == ignored
   for state in 0..=2 {
     for event in 0..=2 {
       outcome = Outcome.moved(table.next(state, event, guard => passing.has(guard))) catch refusal {
         Outcome.refused(refusal.reason)
       }
 
-      expect outcome == scan(rows, state, event, passing)
+      expect outcome == scan(rows, state, event, passing, ignored)
     }
   }
 }
 
 data Step { event: Small, passing: List<Small> }
 
-test "a run of events agrees with reading every row" (rows: List<SmallRow>, steps: List<Step>) {
-  var machine = Machine.new(Frozen.of(Table.new(rows)), 0), state: Small = 0
+test "a run of events agrees with reading every row" (
+  rows: List<SmallRow>,
+  ignored: List<Small>,
+  steps: List<Step>,
+) {
+  var machine = Machine.new(Frozen.of(Table.new(rows, ignored)), 0), state: Small = 0
   for step in steps {
-    match scan(rows, state, step.event, step.passing) {
+    match scan(rows, state, step.event, step.passing, ignored) {
       :moved(to) => {
         machine.send(step.event, guard => step.passing.has(guard))
         state = to
@@ -355,16 +371,16 @@ test "a run of events agrees with reading every row" (rows: List<SmallRow>, step
 
 test "the permitted events are those that can be sent, in order" (
   rows: List<SmallRow>,
+  ignored: List<Small>,
   state: Small,
   passing: List<Small>,
 ) {
-  machine = Machine.new(Frozen.of(Table.new(rows)), state)
+  machine = Machine.new(Frozen.of(Table.new(rows, ignored)), state)
   var accepted = List<Small>()
-  for row in rows {
-    if row.from != state { continue }
+  for event in rows.filter(row => row.from == state).map(row => row.event) + ignored {
     var trial = copy machine
-    trial.send(row.event, guard => passing.has(guard)) catch _ { continue }
-    accepted.push_unique(row.event)
+    trial.send(event, guard => passing.has(guard)) catch _ { continue }
+    accepted.push_unique(event)
   }
 
   expect machine.permitted(guard => passing.has(guard)) == accepted
@@ -428,19 +444,21 @@ test "an audit lists what's refused when every guard fails, and the rows that a 
 
 test "deleting the hidden rows changes no answer, and leaves none hidden" (
   rows: List<SmallRow>,
+  ignored: List<Small>,
   passing: List<Small>,
 ) {
-  table = Table.new(rows)
+  table = Table.new(rows, ignored)
   var kept = copy rows
   for row in reverse table.audit([], []).hidden { _ = kept.remove(row.position) }
 
-  trimmed = Table.new(kept)
+  trimmed = Table.new(kept, ignored)
   expect trimmed.audit([], []).hidden == []
   for state in 0..=2 {
     expect trimmed.permitted(state, guard => passing.has(guard))
       == table.permitted(state, guard => passing.has(guard))
     for event in 0..=2 {
-      expect scan(kept, state, event, passing) == scan(rows, state, event, passing)
+      expect scan(kept, state, event, passing, ignored)
+        == scan(rows, state, event, passing, ignored)
     }
   }
 }
@@ -467,9 +485,10 @@ fn judge_in_turn(at: Int, rows: [SmallRow], state: Small, event: Small, passing:
 
 test "taking an event judges only its own guards, up to the winning row" (
   rows: List<SmallRow>,
+  ignored: List<Small>,
   passing: List<Small>,
 ) {
-  table = Frozen.of(Table.new(numbered(rows)))
+  table = Frozen.of(Table.new(numbered(rows), ignored))
   for state in 0..=2 {
     for event in 0..=2 {
       var machine = Machine.new(table, state)
@@ -490,12 +509,13 @@ test "taking an event judges only its own guards, up to the winning row" (
 
 test "listing events judges only the state's guards, up to each event's winning row" (
   rows: List<SmallRow>,
+  ignored: List<Small>,
   passing: List<Small>,
 ) {
-  table = Frozen.of(Table.new(numbered(rows)))
+  table = Frozen.of(Table.new(numbered(rows), ignored))
   for state in 0..=2 {
     machine = Machine.new(table, state)
-    expected = Table.new(rows).permitted(state, guard => passing.has(guard))
+    expected = Table.new(rows, ignored).permitted(state, guard => passing.has(guard))
     expect machine.permitted(at => judge_in_turn(at, rows, state, rows[at].event, passing))
       == expected
     expect table.permitted(state, at => judge_in_turn(at, rows, state, rows[at].event, passing))
@@ -531,6 +551,19 @@ test "many permitted events keep the order of their first rows" (seed: u64) {
   machine = Machine.new(Frozen.of(Table.new(rows)), state)
   expect machine.permitted(guard => guard) == expected
   expect machine.table.permitted(state, guard => guard) == expected
+}
+
+test "many ignored events are permitted in the order of their list" (seed: u64) {
+  var rng = random.new(seed)
+  rows = draw_rows(edit rng)
+  ignored = draw_values(edit rng, 30)
+  state = rng.below(wide_count)
+  var expected = Table.new(rows).permitted(state, guard => guard)
+  for event in ignored {
+    if not rows.any(row => row.from == state and row.event == event) { expected.push_unique(event) }
+  }
+
+  expect Table.new(rows, ignored).permitted(state, guard => guard) == expected
 }
 
 test "an audit of many states and events keeps their order, and repeats no pair" (seed: u64) {
@@ -893,4 +926,20 @@ test "an audit, a route and a survey look only at rows" {
   expect table.route("closed", ["open"], _ => false) is none
   expect table.survey(["closed", "open"], ["closed"], ["open"])
     == Survey<Text> { unreachable: [], stuck: [], depends_on_guards: ["closed"] }
+}
+
+test "the list makes no difference to an audit, a route or a survey" (seed: u64) {
+  var rng = random.new(seed)
+  rows = draw_maze(edit rng)
+  plain = Table.new(rows)
+  table = Table.new(rows, ignored: List.filled_by(rng.below(5), _ => rng.below(4)))
+  states = draw_states(edit rng, 10)
+  targets = draw_states(edit rng, 3)
+  expect table.audit(states, [0, 1, 2]) == plain.audit(states, [0, 1, 2])
+  for start in 0..maze_size {
+    route = table.route(start, targets, guard => guard)
+    expect route == plain.route(start, targets, guard => guard)
+    expect route == try_every_run(table, start, targets)
+    expect table.survey(states, [start], targets) == plain.survey(states, [start], targets)
+  }
 }
