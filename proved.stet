@@ -2,15 +2,17 @@
 // function is proved for the types and closures that it's given, so these calls supply some.
 import ./statetable {
   Machine, Refusal, RouteStep, Row, Table, can_take, cut_off_run_misses, entries_match_rows,
-  events_of, is_cut_off, is_reached, is_run, is_step, leads_to_final, not_hidden, rows_for,
-  safe_is_not_cut_off, state_after, winning_row_is_possible,
+  events_of, ignored_in, is_cut_off, is_ignored, is_reached, is_run, is_step, leads_to,
+  leads_to_final, not_hidden, row_keeps_stuck, rows_for, safe_is_not_cut_off, state_after,
+  winning_row_is_possible, without_repeats,
 }
 
 // The proofs below assume that a table's index matches its rows, so that's proved for their types.
-pub fn new(rows: [Row<Int, Text, Int>], state: Int) -> Machine<Int, Text, Int> {
+pub fn new(rows: [Row<Int, Text, Int>], ignored: [Text], state: Int) -> Machine<Int, Text, Int> {
   claim identical(result.table.rows[..], rows) and result.state == state
+  claim result.table.ignored == ignored
 
-  Machine.new(Frozen.of(Table.new(rows)), state)
+  Machine.new(Frozen.of(Table.new(rows, ignored)), state)
 }
 
 // Any context comes down to the set of guards that pass in it.
@@ -81,6 +83,20 @@ fn answer(table: Table<Int, Text, Int>, state: Int, event: Text, passing: Set<In
   :moved(to)
 }
 
+// Where a state has a row for an event, the table answers as it would with no list to ignore.
+pub fn list_never_overrules_a_row(
+  table: Table<Int, Text, Int>,
+  state: Int,
+  event: Text,
+  passing: Set<Int>,
+) -> Bool {
+  require table.rows.any(row => row.from == state and row.event == event)
+
+  claim result
+
+  answer(table, state, event, passing) == answer(Table.new(table.rows), state, event, passing)
+}
+
 fn without_hidden_rows(
   table: Table<Int, Text, Int>,
   states: [Int],
@@ -94,6 +110,8 @@ fn without_hidden_rows(
     events_of(result.rows, state) == events_of(table.rows, state)
   }
 
+  claim result.ignored == table.ignored
+
   hidden = table.audit(states, events).hidden
   var kept = List<Row<Int, Text, Int>>()
   for at, row in table.rows {
@@ -106,7 +124,7 @@ fn without_hidden_rows(
     if not hidden.any(entry => entry.position == at) { kept.push(row) }
   }
 
-  Table.new(kept)
+  Table.new(kept, table.ignored)
 }
 
 // Deleting the rows that an audit calls hidden changes no next state, and no refusal.
@@ -136,6 +154,15 @@ pub fn hidden_rows_change_no_permitted(
 
   trimmed = without_hidden_rows(table, states, events)
   proof same_events_pass(trimmed.rows, table.rows, state, events_of(table.rows, state), passing)
+  proof same_events_are_ignored(
+    trimmed.rows,
+    table.rows,
+    table.ignored,
+    state,
+    without_repeats(table.ignored),
+  )
+  prove ignored_in(trimmed.rows, trimmed.ignored, state)
+    == ignored_in(table.rows, table.ignored, state)
   trimmed.permitted(state, guard => passing.has(guard))
     == table.permitted(state, guard => passing.has(guard))
 }
@@ -166,6 +193,26 @@ proof fn same_events_pass(
     == rows_for(kept, state, last).any(row => not row.is_blocked(guard => passing.has(guard)))
   prove can_take(all, state, last, guard => passing.has(guard))
     == rows_for(all, state, last).any(row => not row.is_blocked(guard => passing.has(guard)))
+}
+
+// And they leave the same events with no row.
+proof fn same_events_are_ignored(
+  kept: [Row<Int, Text, Int>],
+  all: [Row<Int, Text, Int>],
+  ignored: [Text],
+  state: Int,
+  events: [Text],
+) {
+  require every event: Text {
+    agree_up_to_fallback(rows_for(kept, state, event), rows_for(all, state, event))
+  }
+
+  claim events.filter(event => is_ignored(kept, ignored, state, event))
+    == events.filter(event => is_ignored(all, ignored, state, event))
+
+  last = events.last() else return
+  same_events_are_ignored(kept, all, ignored, state, events[..events.size - 1])
+  prove is_ignored(kept, ignored, state, last) == is_ignored(all, ignored, state, last)
 }
 
 // A claim can't name a closure's calls, but it can name this function's.
@@ -205,6 +252,21 @@ pub fn next_judges_in_turn(
   claim judge.calls.size == turn_count(rows, passing)
 
   table.next(state, event, guard => judge(guard, passing))
+}
+
+// An event that's ignored succeeds and leaves the machine in its state, and no guard is judged.
+pub fn ignored_event_does_nothing(
+  edit machine: Machine<Int, Text, Int>,
+  event: Text,
+  passing: Set<Int>,
+) {
+  require machine.table.ignored.has(event)
+  require not machine.table.rows.any(row => row.from == machine.state and row.event == event)
+
+  claim succeeds and machine.state == (old machine).state
+  claim judge never called
+
+  machine.send(event, guard => judge(guard, passing))
 }
 
 // Listing events judges only guards that sending some event would.
@@ -276,8 +338,9 @@ pub fn no_run_beats_route(
     invariant run.size <= at and machine.state == state_after(run, start, run.size)
     invariant is_run(run, rows, start, guard => passing.has(guard))
 
-    spec from = machine.state
+    from = machine.state
     machine.send(event, guard => passing.has(guard)) catch _ { continue }
+    if machine.state == from { continue }  // An ignored event isn't a step.
     step = RouteStep { event, to: machine.state }
     prove is_step(step, rows, from, guard => passing.has(guard))
     run.push(step)
@@ -325,7 +388,11 @@ pub fn survey_holds_for_every_run(
     invariant if was_stuck { not leads_to_final(machine.state, not_hidden(rows), finals) }
 
     proof winning_row_is_possible(rows, machine.state, event, guard => passing.has(guard))
+    spec from = machine.state
     machine.send(event, guard => passing.has(guard)) catch _ {}
+    prove machine.state == from
+      or leads_to(rows, from, event, guard => passing.has(guard), machine.state)
+    proof row_keeps_stuck(not_hidden(rows), finals, from, machine.state)
     was_stuck = was_stuck or survey.stuck.has(machine.state)
   }
 

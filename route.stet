@@ -101,6 +101,9 @@ fn Table.steps_from(
   by_event = @index.get(state) else return []
   var steps = List<RouteStep<State, Event>>()
   for at, event in by_event.keys() {
+    invariant lists_steps(steps, @rows, state, events_of(@rows, state)[..at], passes)
+
+    prove not is_ignored(@rows, @ignored, state, event)
     proof next_event_is_listed(steps, @rows, state, at, passes)
     to = @next(state, event, passes) catch _ { continue }
     steps.push(RouteStep { event, to })

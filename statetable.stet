@@ -74,6 +74,7 @@ pub fn Table.new(
     index.get_or_insert(row.from, Map()).get_or_insert(row.event, []).push(row)
   }
 
+  proof set_drops_repeats(ignored)
   Table { rows, ignored, index, ignored_set: Set.of(ignored) }
 }
 
@@ -133,10 +134,21 @@ pub fn Table.permitted(
       + ignored_in(@rows, @ignored, state)
 
   var events = @permitted_by_rows(state, passes)
+  spec by_rows = events
+  spec listed = without_repeats(@ignored)
+  spec var visited = 0
   for event in @ignored_set {
+    invariant visited == @ignored_set.size - _rest.size()
+    invariant events
+      == by_rows + listed[..visited].filter(e => is_ignored(@rows, @ignored, state, e))
+
+    prove event == listed[visited]
+    spec visited += 1
     if look_up(@index, state, event).is_empty() { events.push(event) }
   }
 
+  prove events == by_rows + ignored_in(@rows, @ignored, state)
+  proof ignored_adds_no_repeats(by_rows, @rows, @ignored, state)
   events
 }
 
@@ -444,6 +456,8 @@ pub spec fn events_of<State: Key + Copy, Event: Key + Copy, Guard: Copy>(
   claim every row in rows {
     if row.from == state { result.has(row.event) }
   }
+
+  claim every event in result { rows_for(rows, state, event).size > 0 }
 
   last = rows.last() else return []
   earlier = events_of(rows[..rows.size - 1], state)
