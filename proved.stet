@@ -3,8 +3,8 @@
 import ./statetable {
   Machine, Refusal, RouteStep, Row, Table, can_take, cut_off_run_misses, entries_match_rows,
   events_of, ignored_in, is_cut_off, is_ignored, is_reached, is_run, is_step, leads_to,
-  leads_to_final, not_hidden, row_keeps_stuck, rows_for, safe_is_not_cut_off, state_after,
-  winning_row_is_possible, without_repeats,
+  leads_to_final, not_hidden, rows_for, safe_is_not_cut_off, state_after, winning_row_is_possible,
+  without_repeats,
 }
 
 // The proofs below assume that a table's index matches its rows, so that's proved for their types.
@@ -383,7 +383,6 @@ pub fn survey_holds_for_every_run(
   survey = machine.table.survey(states, starts, finals)
   var was_stuck = survey.stuck.has(machine.state)
   for (event, passing) in steps {
-    invariant identical(machine.table, (old machine).table)
     invariant is_reached(machine.state, not_hidden(rows), starts)
     invariant if was_stuck { not leads_to_final(machine.state, not_hidden(rows), finals) }
 
@@ -392,7 +391,6 @@ pub fn survey_holds_for_every_run(
     machine.send(event, guard => passing.has(guard)) catch _ {}
     prove machine.state == from
       or leads_to(rows, from, event, guard => passing.has(guard), machine.state)
-    proof row_keeps_stuck(not_hidden(rows), finals, from, machine.state)
     was_stuck = was_stuck or survey.stuck.has(machine.state)
   }
 

@@ -30,10 +30,14 @@ pub fn Table.route(
   var seen = Set.of([state])
   var at: Size = 0
   while at < visits.size {
-    // Each visit was seen by its best route, and none of those before `at` is a target.
+    // Each visit was seen by its best route.
     invariant at <= visits.size and is_search(visits, @rows, state, passes)
+
+    // None of those before `at` is a target.
     invariant every i in 0..at { not targets.has(visits[i].state) }
     invariant every other: State { seen.has(other) == has_visit(visits, other) }
+
+    // Every step from one of them leads to a state that has been seen.
     invariant is_expanded(visits, at, @rows, passes)
     decreases @rows.count(row => not seen.has(row.to)) + visits.size - at
 
@@ -103,6 +107,7 @@ fn Table.steps_from(
   for at, event in by_event.keys() {
     invariant lists_steps(steps, @rows, state, events_of(@rows, state)[..at], passes)
 
+    // The state has a row for this event, so the list of events to ignore makes no difference.
     prove not is_ignored(@rows, @ignored, state, event)
     proof next_event_is_listed(steps, @rows, state, at, passes)
     to = @next(state, event, passes) catch _ { continue }

@@ -138,7 +138,7 @@ pub fn Table.permitted(
   spec listed = without_repeats(@ignored)
   spec var visited = 0
   for event in @ignored_set {
-    invariant visited == @ignored_set.size - _rest.size()
+    // The visited events that the state has no row for have been added, in order.
     invariant events
       == by_rows + listed[..visited].filter(e => is_ignored(@rows, @ignored, state, e))
 

@@ -94,6 +94,7 @@ fn possible_rows<State: Key + Copy, Event: Key + Copy, Guard: Copy>(
   hidden = Set.of(hidden_rows(rows).map(row => row.position))
   var possible = List<Row<State, Event, Guard>>()
   for position, row in rows {
+    // The audit's hidden rows are the ones that `not_hidden` leaves out.
     prove hidden.has(position)
       == (find_unguarded(rows, row.from, row.event) is some(first) and first < position)
     if not hidden.has(position) { possible.push(row) }

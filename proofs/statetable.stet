@@ -23,15 +23,10 @@ proof fn order_is_unique<T: Key + Copy>(keys: [T], items: [T]) {
   }
 
   earlier = items[..items.size - 1]
-  prove every item: T { items.has(item) == (earlier.has(item) or item == last) }
-  prove every item in earlier { earlier.find(item) == items.find(item) }
   if earlier.has(last) {
     order_is_unique(keys, earlier)
   } else {
-    prove items.find(last) == items.size - 1
-    prove keys.has(last)
     prove keys[keys.size - 1] == last
-    prove every key in keys[..keys.size - 1] { key != last and earlier.has(key) }
     order_is_unique(keys[..keys.size - 1], earlier)
   }
 }

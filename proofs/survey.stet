@@ -62,18 +62,6 @@ internal proof fn winning_row_is_possible<State: Key + Copy, Event: Key + Copy, 
   possible_rows_come_first(rows, state, event)
 }
 
-// A row can't lead from a state that has no way to a final state, to one that has.
-internal proof fn row_keeps_stuck<State: Key + Copy, Event: Key + Copy, Guard: Copy>(
-  rows: [Row<State, Event, Guard>],
-  finals: [State],
-  from: State,
-  to: State,
-) {
-  require to == from or any row in rows { row.from == from and row.to == to }
-
-  claim if leads_to_final(to, rows, finals) { leads_to_final(from, rows, finals) }
-}
-
 // In any context, an event that's sure of a group takes a step into it.
 proof fn sure_event_has_step<State: Key + Copy, Event: Key + Copy, Guard: Copy>(
   group: SpecSet<State>,
