@@ -69,5 +69,8 @@ refused private-field 'machine.table = Frozen.of(table)'
 accepted 'count = table.rows.size'
 refused private-field 'table.rows.clear()'
 refused private-field 'table.index.clear()'
+accepted 'count = table.ignored.size'
+refused private-field 'table.ignored.clear()'
+refused private-field 'table.ignored_set.clear()'
 
 exit $status
