@@ -1,6 +1,6 @@
 # statetable
 
-A flat state machine for Stet programs. You declare it as rows of state, event, optional guard and next state. It takes events, says which are permitted now, gives a reason for every refusal, and audits the table for gaps, misspelled names and hidden rows. It also finds the shortest route to a state, and surveys where a machine can get stuck.
+A flat state machine for Stet programs. You declare it as rows of state, event, optional guard and next state. It takes events, ignores the stray ones that you name, says which are permitted now, gives a reason for every refusal, and audits the table for gaps, misspelled names and hidden rows. It also finds the shortest route to a state, and surveys where a machine can get stuck.
 
 Add it to your program with `stet add DIR local/statetable`, where DIR is this folder.
 
@@ -8,13 +8,17 @@ Add it to your program with `stet add DIR local/statetable`, where DIR is this f
 import local/statetable { Machine, Row, Table }
 
 type Door = closed | open
-type Button = press_open | press_close
+type Signal = press_open | press_close | timer
 type Check = at_floor
 
-const door_table = Table<Door, Button, Check>.new([
-  Row { from: :closed, event: :press_open, guard: :at_floor, to: :open },
-  Row { from: :open, event: :press_close, to: :closed },
-])
+const door_table = Table<Door, Signal, Check>.new(
+  [
+    Row { from: :closed, event: :press_open, guard: :at_floor, to: :open },
+    Row { from: :open, event: :press_close, to: :closed },
+    Row { from: :open, event: :timer, to: :closed },
+  ],
+  ignored: [:timer],  // The timer can fire after the doors have closed.
+)
 
 data Lift { is_moving: Bool }
 
@@ -32,8 +36,12 @@ fn main() {
   // press_open was refused in state closed: these guards failed: [at_floor]
   doors.send(:press_open, check => lift.passes(check)) catch refusal { Console.print("{refusal}") }
 
+  // Closed doors have no row for the timer, so it succeeds and does nothing.
+  doors.send(:timer, check => lift.passes(check))
+  Console.print("{doors.state}")  // closed
+
   lift.is_moving = false
-  Console.print("{doors.permitted(check => lift.passes(check))}")  // [press_open]
+  Console.print("{doors.permitted(check => lift.passes(check))}")  // [press_open, timer]
   if doors.route([:open], check => lift.passes(check)) is some(steps) {
     Console.print("{steps}")  // [press_open → open]
   }
@@ -41,8 +49,9 @@ fn main() {
   doors.send(:press_open, check => lift.passes(check))
   Console.print("{doors.state}")  // open
 
-  audit = door_table.audit(Door.all, Button.all)
-  Console.print("{audit.unhandled}")  // [(closed, press_close), (open, press_open)]
+  // An audit still reports (closed, timer), which shows where the timer is ignored.
+  audit = door_table.audit(Door.all, Signal.all)
+  Console.print("{audit.unhandled}")  // [(closed, press_close), (closed, timer), (open, press_open)]
   Console.print("{audit.guarded_only}")  // [(closed, press_open)]
   Console.print("{audit.unlisted} {audit.hidden}")  // [] []
 
@@ -60,11 +69,11 @@ demo/main.stet is a longer example, of an order system.
 
 | Call | What it does |
 |-|-|
-| `Table.new(rows)` | Indexes the rows. The table never changes, and `table.rows` gives them back. |
+| `Table.new(rows)`, `Table.new(rows, ignored: events)` | Indexes the rows, and any events to ignore. The table never changes, and `table.rows` and `table.ignored` give them back as they were given. |
 | `Machine.new(frozen_table, state)` | Starts a machine in any state. Call `Frozen.of(table)` once and give every machine that value, so that they share one table. Calling it for each machine gives each its own copy. |
 | `machine.state` | The current state. |
-| `machine.send(event, passes)` | Takes the event, or fails with a `Refusal` and changes nothing. |
-| `machine.permitted(passes)` | Lists the events that `send` would accept, in the order in which the state's rows first name them. |
+| `machine.send(event, passes)` | Takes or ignores the event, or fails with a `Refusal` and changes nothing. |
+| `machine.permitted(passes)` | Lists the events that `send` would accept, in the order in which the state's rows first name them. Those that it would ignore come last, in the order of `table.ignored`. |
 | `table.next(state, event, passes)`, `table.permitted(state, passes)` | The same for a state that you keep yourself, such as in a database. `next` returns the new state. |
 | `table.audit(states, events)` | Lists the pairs with no row in `unhandled`, and those with only guarded rows in `guarded_only`. Each is listed once, in the order of `states` and then of `events`. It also lists rows, in `unlisted` and `hidden`. |
 | `machine.route(targets, passes)`, `table.route(state, targets, passes)` | Returns the shortest run of events that leads to any of the targets, or none if there's no route. Each `RouteStep` has its `event`, and the state that it leads `to`. The machine doesn't move. |
@@ -80,7 +89,16 @@ demo/main.stet is a longer example, of an order system.
 - **`send`'s `passes` can't read the machine that it's moving,** or the whole of a record that holds it. So `order.machine.send(event, check => order.passes(check))` doesn't compile. Capture only the record's other fields, or keep a plain state in it and call `table.next`.
 - **States and events** are any values that can key a Map, such as variants, numbers, Text, tuples and records. Guards may hold floats too. If a table has no guards, use Text as their type and pass `_ => true`.
 
-Finding the rows for a state and an event takes two hash lookups, however large the table is. An audit's time grows with the number of rows plus the number of pairs. A route's or a survey's grows with the number of rows plus the lengths of the lists that you give it.
+Finding the rows for a state and an event takes two hash lookups, however large the table is. If there are none, one more says whether the event is ignored, however long that list is. An audit's time grows with the number of rows plus the number of pairs. A route's or a survey's grows with the number of rows plus the lengths of the lists that you give it.
+
+## Ignored events
+
+An event is *ignored* in a state if it's in the table's `ignored` list, and the state has no row for it. That goes for any state, even one with no rows at all. The list may be empty, have repeats, or name events that no row does.
+
+- **Sending an ignored event succeeds,** judges no guard and leaves the machine where it is. `next` returns the state that it was given.
+- **In a state that has rows for the event, they decide.** If all of their guards fail, it's refused with those guards, even though it's in the list.
+- **An ignored event is permitted,** since sending it would succeed. So `permitted` takes longer with a long list, and isn't empty in a state with no rows.
+- **An audit, a route and a survey look only at rows.** `unhandled` still has a pair whose event is ignored, so you can see where the list applies. An audit doesn't check the list itself.
 
 ## Routes
 
@@ -106,16 +124,19 @@ Each list names a state once, in the order of `states`. A reached state that isn
 
 ## What's proved
 
-- An event is accepted exactly when some declared row for it and the current state has no guard, or a guard that passes. The machine then moves to the next state of the first such row.
+- An event is accepted exactly when it's ignored, or some declared row for it and the current state has no guard, or a guard that passes. Unless it's ignored, the machine then moves to the next state of the first such row.
+- An event that's ignored leaves the machine in its state, and no guard is judged for it. `next` returns the state that it was given.
+- Where a state has a row for an event, the next state or the refusal is the same as with no list of events to ignore.
+- A table gives back its rows and its list as they were given.
 - A refused event changes nothing.
 - A refusal names the state and the event. It says `:no_row` only if they have no row, and otherwise lists all of their rows' guards in order, each of which failed.
-- An event is listed as permitted, once, exactly when sending it in the same context would succeed. The list is in the order in which the state's rows first name the events.
+- An event is listed as permitted, once, exactly when sending it in the same context would succeed. The list is in the order in which the state's rows first name the events, and then has the ignored ones in the order of `table.ignored`.
 - An audit's `unhandled` and `guarded_only` have exactly the given pairs that have no row, and those that have only guarded rows. Each is listed once, in the order of the given states and then of the events. A given pair that's in neither is accepted in every context.
 - An audit's `unlisted` and `hidden` have every unlisted row and every hidden row, and no other, once each and in the table's order. Each entry has its row's position, state, event and next state, and says truly which names aren't listed or which row hides it.
 - If an audit reports no unlisted row, a machine that starts in a listed state stays in the listed states, whatever events it's sent and in whatever contexts.
 - Deleting the rows that an audit calls hidden changes no next state, no refusal and no list of permitted events, in any state or context.
 - `send` and `next` judge no guard for another state or event, and none after the winning row. They call `passes` as many times as there are guarded rows up to and including that one. `permitted` judges only guards that sending some event would.
-- Sending a route's events in order, in the same context, succeeds at each step, visits the states that it gives and ends in a target. No shorter run reaches a target, and "no route" means that none does. No run that's as short has an earlier event at the first step where they differ.
+- Sending a route's events in order, in the same context, succeeds at each step, visits the states that it gives and ends in a target. Each step follows a row, so none is an ignored event. No shorter run reaches a target, and "no route" means that none does. No run that's as short has an earlier event at the first step where they differ.
 - A route's search tries events by calling `next`, and only in states that can be reached in that context.
 - A survey's three lists have exactly the states that are described above, once each and in that order.
 - Whatever the events and contexts, a machine that begins in one of a survey's starting states never enters an unreachable state, and never gets from a stuck state to a final one.
@@ -123,12 +144,12 @@ Each list names a state once, in the order of `states`. A reached state that isn
 - No method of a machine swaps its table, or moves it between two states that no row joins.
 - The package's own code doesn't panic. Your `passes` still can. A survey always ends, and so does a route's search if `passes` does.
 
-The proofs cover every table, for Int states, Text events and Int guards with any set of them passing (proved.stet). Those about what a single call returns or changes also cover the demo's types. Other types run the same generic code, but aren't proved.
+The proofs cover every table and every list of events to ignore, for Int states, Text events and Int guards with any set of them passing (proved.stet). Those about what a single call returns or changes also cover the demo's types. Other types run the same generic code, but aren't proved.
 
 ## What the compiler enforces
 
 - `passes` can't use a port or change what it captures, in any of the six calls that take it. That `permitted` and `send` agree depends on this.
-- Your code can't set a machine's state or table, or a table's rows. It can replace a whole machine with a new one.
+- Your code can't set a machine's state or table, or a table's rows or list of events to ignore. It can replace a whole machine with a new one.
 
 test/misuse.sh checks that callers who try are refused.
 
@@ -138,6 +159,6 @@ test/misuse.sh checks that callers who try are refused.
 - That a route's search judges guards in no other way than by `next`.
 - The printed messages, including a printed audit, route or survey.
 - Other types, such as tuples for states, records for events and floats or stored functions for guards, on a few examples.
-- Speed, and that machines share a table, on tables of up to a million rows or so (test/large.stet, test/wide.stet, test/long_audit.stet and test/long_search.stet).
+- Speed, and that machines share a table, on tables of up to a million rows or ignored events or so (test/large.stet, test/wide.stet, test/long_audit.stet, test/long_search.stet and test/long_ignored.stet).
 
 Generated tables are also compared with a plain version that reads every row. No rule relies on a check at run time.
