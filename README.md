@@ -124,27 +124,43 @@ Each list names a state once, in the order of `states`. A reached state that isn
 
 ## What's proved
 
-- An event is accepted exactly when it's ignored, or some declared row for it and the current state has no guard, or a guard that passes. Unless it's ignored, the machine then moves to the next state of the first such row.
-- An event that's ignored leaves the machine in its state, and no guard is judged for it. `next` returns the state that it was given.
-- Where a state has a row for an event, the next state or the refusal is the same as with no list of events to ignore.
-- A table gives back its rows and its list as they were given.
-- A refused event changes nothing.
-- A refusal names the state and the event. It says `:no_row` only if they have no row, and otherwise lists all of their rows' guards in order, each of which failed.
-- An event is listed as permitted, once, exactly when sending it in the same context would succeed. The list is in the order in which the state's rows first name the events, and then has the ignored ones in the order of `table.ignored`.
-- An audit's `unhandled` and `guarded_only` have exactly the given pairs that have no row, and those that have only guarded rows. Each is listed once, in the order of the given states and then of the events. A given pair that's in neither is accepted in every context.
-- An audit's `unlisted` and `hidden` have every unlisted row and every hidden row, and no other, once each and in the table's order. Each entry has its row's position, state, event and next state, and says truly which names aren't listed or which row hides it.
-- If an audit reports no unlisted row, a machine that starts in a listed state stays in the listed states, whatever events it's sent and in whatever contexts.
-- Deleting the rows that an audit calls hidden changes no next state, no refusal and no list of permitted events, in any state or context.
-- `send` and `next` judge no guard for another state or event, and none after the winning row. They call `passes` as many times as there are guarded rows up to and including that one. `permitted` judges only guards that sending some event would.
-- Sending a route's events in order, in the same context, succeeds at each step, visits the states that it gives and ends in a target. Each step follows a row, so none is an ignored event. No shorter run reaches a target, and "no route" means that none does. No run that's as short has an earlier event at the first step where they differ.
-- A route's search tries events by calling `next`, and only in states that can be reached in that context.
-- A survey's three lists have exactly the states that are described above, once each and in that order.
-- Whatever the events and contexts, a machine that begins in one of a survey's starting states never enters an unreachable state, and never gets from a stuck state to a final one.
-- From any state that such a machine can enter and that the survey doesn't report, there's a route to a final state in every context.
-- No method of a machine swaps its table, or moves it between two states that no row joins.
-- The package's own code doesn't panic. Your `passes` still can. A survey always ends, and so does a route's search if `passes` does.
+These rules are proved for Int states, Text events and Int guards: for every table, every list of events to ignore and any set of guards passing (proved.stet). What a single call returns or changes is also proved for the demo's types, with the demo's `passes`. **Other types run the same generic code, but aren't proved.**
 
-The proofs cover every table and every list of events to ignore, for Int states, Text events and Int guards with any set of them passing (proved.stet). Those about what a single call returns or changes also cover the demo's types. Other types run the same generic code, but aren't proved.
+**Sending an event**
+- An event is accepted exactly when it's ignored, or a row for it and the current state passes. The first such row gives the next state.
+- An ignored event leaves the machine in its state, and no guard is judged for it. `next` returns the state that it was given.
+- Where a state has a row for an event, the list of events to ignore makes no difference to the next state or the refusal.
+- A refused event changes nothing.
+- A refusal names the state and the event. It says `:no_row` only if they have no row. Otherwise it lists their rows' guards in order, and all of those failed.
+- `send` and `next` judge only guards for that state and event, and none after the winning row. They call `passes` as many times as there are guarded rows up to and including that one.
+
+**Permitted events**
+- An event is listed as permitted exactly when sending it in the same context would succeed.
+- Each is listed once, in the order given under [Calls](#calls).
+- `permitted` judges only guards that sending some event would.
+
+**Audits**
+- Of the pairs that you ask about, `unhandled` has exactly those with no row, and `guarded_only` those with only guarded rows. Each is listed once, in the order of your states and then of your events.
+- A pair that you ask about, and that's in neither list, is accepted in every context.
+- `unlisted` and `hidden` have exactly the unlisted rows and the hidden rows, once each and in the table's order. Each entry's details are right, including which names aren't listed or which row hides it.
+- If no row is unlisted, a machine that starts in a listed state stays in the listed states, whatever the events and contexts.
+- Deleting the hidden rows changes no next state, no refusal and no list of permitted events, in any state or context.
+
+**Routes**
+- Sending a route's events in order, in the same context, succeeds at each step, visits the states that it gives and ends in a target. No step is an ignored event.
+- No shorter run reaches a target, and "no route" means that none does. Ties are broken as [Routes](#routes) says.
+- Finding a route judges only guards that sending an event would, in states that can be reached in that context. This is only partly proved: the search calls `next` only in such states. That it judges no guard in any other way is only tested.
+
+**Surveys**
+- The three lists have exactly the states that [Surveys](#surveys) describes, once each and in that order.
+- Whatever the events and contexts, a machine that begins in a starting state never enters an unreachable state, and never gets from a stuck state to a final one.
+- If such a machine enters a state that the survey doesn't report, there's a route from there to a final state in every context.
+
+**The whole package**
+- A table gives back its rows and its list of events to ignore as they were given.
+- A machine's methods never swap its table, and change its state only along a row.
+- The package's own code doesn't panic, unless memory runs out. Your `passes` still can.
+- A survey always ends, and so does finding a route if `passes` does.
 
 ## What the compiler enforces
 
