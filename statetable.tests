@@ -634,6 +634,37 @@ test "a route can be compared and printed even if its table's guards can't" {
   expect route != table.route("placed", ["paid"], guard => guard(1))
 }
 
+const payment_rows: List<Row<Text, Text, Text>> = [
+  Row { from: "placed", event: "pay", to: "paid" },
+  Row { from: "placed", event: "cancel", to: "canceled" },
+  Row { from: "paid", event: "ship", guard: "paid_in_full", to: "shipped" },
+]
+
+test "a route to cancel an order doesn't ask about its payment, whichever row comes first" {
+  var rows = copy payment_rows
+  if each(false, true) { rows.swap(0, 1) }
+  machine = Machine.new(Frozen.of(Table.new(rows)), "placed")
+  route = machine.route(["canceled"], guard => panic("judged {guard}"))
+  expect pairs(route) == some([("cancel", "canceled")])
+  expect machine.table.route("placed", ["canceled"], guard => panic("judged {guard}")) == route
+}
+
+test "a route of two steps judges no guard that's two steps away" {
+  table = Table<Text, Text, Text>.new([
+    Row { from: "a", event: "x", to: "b" },
+    Row { from: "a", event: "y", to: "c" },
+    Row { from: "b", event: "z", guard: "g", to: "d" },
+    Row { from: "c", event: "z", to: "e" },
+    Row { from: "d", event: "z", guard: "h", to: "f" },
+    Row { from: "e", event: "z", guard: "h", to: "f" },
+  ])
+
+  expect pairs(table.route("a", ["e"], guard => guard == "g" or panic("judged {guard}")))
+    == some([("y", "c"), ("z", "e")])
+  expect pairs(table.route("a", ["e", "d"], guard => guard == "g" or panic("judged {guard}")))
+    == some([("x", "b"), ("z", "d")])
+}
+
 // Chains of rows need more states than Small has.
 const maze_size = 7
 
