@@ -2,7 +2,7 @@
 // function is proved for the types and closures that it's given, so these calls supply some.
 import ./statetable {
   Machine, Refusal, RouteStep, Row, Table, can_take, cut_off_run_misses, entries_match_rows,
-  events_of, ignored_in, is_cut_off, is_ignored, is_reached, is_run, is_step, leads_to,
+  events_of, ignored_in, is_cut_off, is_ignored, is_nearer, is_reached, is_run, is_step, leads_to,
   leads_to_final, not_hidden, rows_for, safe_is_not_cut_off, state_after, winning_row_is_possible,
   without_repeats,
 }
@@ -364,6 +364,23 @@ pub fn route_tries_reachable_states(
   }
 
   table.route(start, targets, guard => passing.has(guard)) is not none
+}
+
+// Finding a route judges only the guards of states that are nearer than every target. So it judges
+// none in a state that's as far from the start as the route's end, or farther.
+pub fn route_judges_nearer_states(
+  table: Table<Int, Text, Int>,
+  start: Int,
+  targets: [Int],
+  passing: Set<Int>,
+) -> Bool {
+  claim before judge(guard, _) {
+    any row in table.rows {
+      row.guard == guard and is_nearer(row.from, table.rows, start, targets, g => passing.has(g))
+    }
+  }
+
+  table.route(start, targets, guard => judge(guard, passing)) is not none
 }
 
 // Whatever the events and contexts, a machine that begins in a starting state never enters an

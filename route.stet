@@ -204,6 +204,27 @@ pub spec fn is_best_route<State: Key + Copy, Event: Key + Copy, Guard: Copy>(
     }
 }
 
+// Some run ends in `state`, and is shorter than every run that ends in a target.
+pub spec fn is_nearer<State: Key + Copy, Event: Key + Copy, Guard: Copy>(
+  state: State,
+  rows: [Row<State, Event, Guard>],
+  start: State,
+  targets: [State],
+  passes: fn(Guard) -> Bool,
+) -> Bool {
+  opaque
+  any run: List<RouteStep<State, Event>> {
+    is_run(run, rows, start, passes)
+      and state_after(run, start, run.size) == state
+      and every other: List<RouteStep<State, Event>> {
+        if is_run(other, rows, start, passes)
+            and targets.has(state_after(other, start, other.size)) {
+          run.size < other.size
+        }
+      }
+  }
+}
+
 // `start` is in a group of states that has no target, and that no step leaves.
 pub spec fn is_cut_off<State: Key + Copy, Event: Key + Copy, Guard: Copy>(
   rows: [Row<State, Event, Guard>],

@@ -747,6 +747,32 @@ test "finding a route judges only guards that sending would, in states that can 
   expect (route is not none) == targets.any(target => reached.has(target))
 }
 
+test "finding a route judges no guard in a state that's as far away as its end" (seed: u64) {
+  var rng = random.new(seed)
+  rows = draw_maze(edit rng)
+  table = Table.new(rows)
+
+  // Each guard has its row's state in it, so that the judge can tell where it's being asked.
+  located = Table.new(rows.map(row => Row<Int, Int, (Int, Bool)> {
+    from: row.from,
+    event: row.event,
+    guard: row.guard.map(guard => (row.from, guard)),
+    to: row.to,
+  }))
+
+  targets = draw_states(edit rng, 3)
+  for start in 0..maze_size {
+    expected = try_every_run(table, start, targets) else continue
+    route = located.route(start, targets, ((state, guard)) => {
+      run = try_every_run(table, start, [state]) else panic("judged {state}, which isn't reached")
+      if run.size >= expected.size { panic("judged {state}, which is {run.size} steps away") }
+      guard
+    })
+
+    expect route == expected
+  }
+}
+
 const lift_table = Table<Text, Text, Text>.new([
   Row { from: "closed", event: "press", guard: "g", to: "open" },
   Row { from: "open", event: "timer", to: "closed" },
