@@ -17,7 +17,7 @@ None.
 11. Deleting the rows that an audit calls hidden never changes the answer to any event, in any state or context.
 12. If an audit reports no unlisted row, a machine that starts in a listed state never leaves the listed states.
 13. Sending a route's events in order, in the same context, succeeds at each step and visits the states that it gives. No shorter run reaches a target, and "no route" means that none does.
-14. Finding a route judges only guards that sending an event would, in states that can be reached in that context.
+14. Finding a route judges only guards that sending an event would, in states that can be reached in that context. It judges none in a state that's as far from the start as the route's end, or farther.
 15. Whatever the events and contexts, a machine that begins in one of a survey's starting states never enters an unreachable state, and never gets from a stuck state to a final one.
 16. From any state that such a machine can enter and that the survey doesn't report, there's a route to a final state in every context.
 17. An event that's ignored leaves the machine in its state, and no guard is judged for it.

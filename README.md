@@ -105,7 +105,8 @@ An event is *ignored* in a state if it's in the table's `ignored` list, and the 
 - **A route assumes an unchanging context.** Each step goes where sending its event would, with the same `passes` throughout. If taking a step changes what a guard says, ask again from there.
 - **From a target, the route has no steps.** That's an empty list, where "no route" is none.
 - **Between equally short routes,** the first step where they differ decides. The event that comes first among that state's permitted events wins.
-- `passes` is only asked about guards that sending an event would judge, in states that can be reached in that context.
+- **`passes` must cope with the guards of states that the machine isn't in yet.** A route of two steps or more may need them, and so may "no route". So a guard on a payment should fail for an order that has none, and not panic.
+- `passes` is only asked about guards that sending an event would judge, in states that can be reached in that context. If there's a route, those states take fewer steps to reach than it has. So a route of one step judges only guards of the state that it starts in.
 - A step prints as `pay → paid`.
 
 ## Surveys
@@ -149,7 +150,7 @@ These rules are proved for Int states, Text events and Int guards: for every tab
 **Routes**
 - Sending a route's events in order, in the same context, succeeds at each step, visits the states that it gives and ends in a target. No step is an ignored event.
 - No shorter run reaches a target, and "no route" means that none does. Ties are broken as [Routes](#routes) says.
-- Finding a route judges only guards that sending an event would, in states that can be reached in that context. This is only partly proved: the search calls `next` only in such states. That it judges no guard in any other way is only tested.
+- Finding a route judges only the guards of states that can be reached in that context, in fewer steps than any target. So it judges none in a state that's as far from the start as the route's end, or farther. That it judges none after an event's winning row is only tested.
 
 **Surveys**
 - The three lists have exactly the states that [Surveys](#surveys) describes, once each and in that order.
@@ -172,7 +173,7 @@ test/misuse.sh checks that callers who try are refused.
 ## What's only tested
 
 - That the package has no call but `send` that can change a machine, and none that can change a table (test/only_send_edits.sh).
-- That a route's search judges guards in no other way than by `next`.
+- That finding a route judges no guard after an event's winning row.
 - The printed messages, including a printed audit, route or survey.
 - Other types, such as tuples for states, records for events and floats or stored functions for guards, on a few examples.
 - Speed, and that machines share a table, on tables of up to a million rows or ignored events or so (test/large.stet, test/wide.stet, test/long_audit.stet, test/long_search.stet and test/long_ignored.stet).

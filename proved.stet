@@ -350,8 +350,7 @@ pub fn no_run_beats_route(
   not targets.has(machine.state) or (route is some(steps) and steps.size <= events.size)
 }
 
-// A search tries events by calling `next`, and only in states that can be reached. That it has no
-// other way to judge a guard is only tested.
+// A search tries events by calling `next`, and only in states that can be reached.
 pub fn route_tries_reachable_states(
   table: Table<Int, Text, Int>,
   start: Int,

@@ -11,7 +11,8 @@ pub RouteStep<State: Shown, Event: Shown> is Shown {
 // Returns the shortest run of events that leads from `state` to any of `targets`, if the context
 // doesn't change on the way. It has no steps if `state` is a target, and is none if no target can
 // be reached. Of two equally short runs, it's the one whose event comes first in `permitted` at the
-// first step where they differ.
+// first step where they differ. It judges guards in states that are nearer than every target, so
+// `passes` has to cope with those of states other than `state`.
 pub fn Table.route(
   self,
   state: State,
@@ -23,6 +24,7 @@ pub fn Table.route(
   claim terminates
 
   wanted = Set.of(targets)
+  if wanted.has(state) { return [] }
 
   // The search is breadth first, and tries a state's events in the order of `permitted`. So each
   // state is first seen by its best route, and those with better routes are visited sooner.
@@ -33,18 +35,13 @@ pub fn Table.route(
     // Each visit was seen by its best route.
     invariant at <= visits.size and is_search(visits, @rows, state, passes)
 
-    // None of those before `at` is a target.
-    invariant every i in 0..at { not targets.has(visits[i].state) }
+    // No target has been seen, since the search ends at the first one.
+    invariant every target in targets { not seen.has(target) }
     invariant every other: State { seen.has(other) == has_visit(visits, other) }
 
-    // Every step from one of them leads to a state that has been seen.
+    // Every step from one before `at` leads to a state that has been seen.
     invariant is_expanded(visits, at, @rows, passes)
     decreases @rows.count(row => not seen.has(row.to)) + visits.size - at
-
-    if wanted.has(visits[at].state) {
-      proof path_is_best(visits, at, @rows, state, targets, passes)
-      return retrace(visits, at)
-    }
 
     spec from = visits[at].state
     spec work_left = @rows.count(row => not seen.has(row.to)) + visits.size
@@ -55,9 +52,11 @@ pub fn Table.route(
       cut_off_run_misses(path_to(visits, at), @rows, state, [from], passes)
     }
 
+    proof visit_is_nearer(visits, at, @rows, state, targets, passes)
     steps = @steps_from(visits[at].state, passes)
     for tried, step in steps {
       invariant every other: State { seen.has(other) == has_visit(visits, other) }
+      invariant every target in targets { not seen.has(target) }
       invariant @rows.count(row => not seen.has(row.to)) + visits.size <= work_left
 
       prove steps.has(step) and is_step(step, @rows, from, passes)
@@ -65,6 +64,10 @@ pub fn Table.route(
       if seen.add(step.to) {
         proof visit_extends_search(visits, at, steps, tried, @rows, state, passes)
         visits.push(Visit { state: step.to, arrival: Arrival { from: at, event: step.event } })
+        if wanted.has(step.to) {
+          proof path_is_best(visits, visits.size - 1, @rows, state, targets, passes)
+          return retrace(visits, visits.size - 1)
+        }
       }
     }
 

@@ -91,6 +91,8 @@ spec fn path_to<State: Copy, Event: Copy>(
 ) -> [RouteStep<State, Event>] {
   decreases max(at, 0)
 
+  claim result.size <= max(at, 0)
+
   visit = visits.get(at) else return []
   arrival = visit.arrival else return []
   if arrival.from >= at { return [] }
@@ -236,6 +238,39 @@ proof fn path_is_best<State: Key + Copy, Event: Key + Copy, Guard: Copy>(
     }
   } by {
     better_run_ends_sooner(visits, at, run, rows, start, passes)
+  }
+}
+
+// A run that's no longer than the path to the next visit ends in a state that has been seen. So if
+// none of those is a target, every target is farther away than that visit.
+proof fn visit_is_nearer<State: Key + Copy, Event: Key + Copy, Guard: Copy>(
+  visits: [Visit<State, Event>],
+  at: Size,
+  rows: [Row<State, Event, Guard>],
+  start: State,
+  targets: [State],
+  passes: fn(Guard) -> Bool,
+) {
+  require at < visits.size <= Size.max_items()
+  require is_search(visits, rows, start, passes), is_expanded(visits, at, rows, passes)
+  require every visit in visits { not targets.has(visit.state) }
+
+  claim is_nearer(visits[at].state, rows, start, targets, passes)
+
+  path_is_run(visits, at, rows, start, passes)
+  prove every run: List<RouteStep<State, Event>> {
+    if is_run(run, rows, start, passes) and 0 < run.size <= path_to(visits, at).size {
+      has_visit(visits, state_after(run, start, run.size))
+    }
+  } by {
+    prove is_run(run[..run.size - 1], rows, start, passes)
+    better_run_ends_sooner(visits, at, run[..run.size - 1], rows, start, passes)
+    prove is_step(
+      run[run.size - 1],
+      rows,
+      state_after(run[..run.size - 1], start, run.size - 1),
+      passes,
+    )
   }
 }
 
