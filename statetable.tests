@@ -1000,3 +1000,29 @@ test "the list makes no difference to an audit, a route or a survey" (seed: u64)
     expect table.survey(states, [start], targets) == plain.survey(states, [start], targets)
   }
 }
+
+test "a printed audit has a line for a misspelled event to ignore" {
+  audit = Table.new(stray_rows, ignored: ["timr"]).audit(["closed", "open"], ["press", "timer"])
+  expect "{audit}".lines() == [
+    `unhandled: [("closed", "timer"), ("open", "press")], guarded only: [("closed", "press")]`,
+    `ignored event "timr": unlisted`,
+  ]
+}
+
+test "an audit prints no more if every event to ignore is listed" {
+  for table in [timer_table, Table.new(stray_rows)] {
+    expect "{table.audit(["closed", "open"], ["press", "timer"])}"
+      == `unhandled: [("closed", "timer"), ("open", "press")], guarded only: [("closed", "press")]`
+  }
+}
+
+test "unlisted events to ignore are printed after the rows, once each and in their list's order" {
+  table = Table.new(stray_rows, ignored: ["timr", "timer", "ping", "timr"])
+  expect "{table.audit(["closed", "open"], ["press"])}".lines() == [
+    `unhandled: [("open", "press")], guarded only: [("closed", "press")]`,
+    `row 1 ("open", "timer", "closed"): unlisted event`,
+    `ignored event "timr": unlisted`,
+    `ignored event "timer": unlisted`,
+    `ignored event "ping": unlisted`,
+  ]
+}
