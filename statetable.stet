@@ -192,6 +192,8 @@ pub data Audit<State, Event> {
   // These come after a row with no guard for the same state and event, so they're never taken.
   // Guards aren't compared, so a row isn't here just for repeating an earlier row's guard.
   hidden: List<HiddenRow<State, Event>> = [],
+  // These are in the table's list of events to ignore, but the audit wasn't given them.
+  unlisted_ignored: List<Event> = [],
 }
 
 // `position` is the row's place in the table's rows, from 0. Its guard is left out, so that an
@@ -261,6 +263,11 @@ pub fn Table.audit(self, states: [State], events: [Event]) -> Audit<State, Event
   claim pairs_follow(result.guarded_only, states, events)
   claim lists_unlisted(result.unlisted, @rows, states, events)
   claim lists_hidden(result.hidden, @rows)
+  claim every event: Event {
+    result.unlisted_ignored.has(event) == (@ignored.has(event) and not events.has(event))
+  }
+
+  claim follows(result.unlisted_ignored, @ignored)
 
   var audit = Audit<State, Event> {
     unhandled: [],

@@ -421,14 +421,19 @@ fn scan_hidden<Name: Equal + Copy, Guard>(
   hidden
 }
 
-test "an audit lists what's refused when every guard fails, and the rows that a scan finds" (
+test "an audit lists what's refused when every guard fails, and the slips that a scan finds" (
   rows: List<SmallRow>,
+  ignored: List<Small>,
   states: List<Small>,
   events: List<Small>,
 ) {
   var expected = Audit<Small, Small> { unhandled: [], guarded_only: [] }
   expected.unlisted = scan_unlisted(rows, states, events)
   expected.hidden = scan_hidden(rows)
+  for event in ignored {
+    if not events.has(event) { expected.unlisted_ignored.push_unique(event) }
+  }
+
   for state in states {
     for event in events {
       match scan(rows, state, event, []) {
@@ -439,7 +444,7 @@ test "an audit lists what's refused when every guard fails, and the rows that a 
     }
   }
 
-  expect Table.new(rows).audit(states, events) == expected
+  expect Table.new(rows, ignored).audit(states, events) == expected
 }
 
 test "deleting the hidden rows changes no answer, and leaves none hidden" (
