@@ -53,7 +53,7 @@ fn main() {
   audit = door_table.audit(Door.all, Signal.all)
   Console.print("{audit.unhandled}")  // [(closed, press_close), (closed, timer), (open, press_open)]
   Console.print("{audit.guarded_only}")  // [(closed, press_open)]
-  Console.print("{audit.unlisted} {audit.hidden}")  // [] []
+  Console.print("{audit.unlisted} {audit.hidden} {audit.unlisted_ignored}")  // [] [] []
 
   // The doors can always close again, but opening them depends on a guard.
   closing = door_table.survey(Door.all, starts: [:closed], finals: [:closed])
@@ -75,7 +75,7 @@ demo/main.stet is a longer example, of an order system.
 | `machine.send(event, passes)` | Takes or ignores the event, or fails with a `Refusal` and changes nothing. |
 | `machine.permitted(passes)` | Lists the events that `send` would accept, in the order in which the state's rows first name them. Those that it would ignore come last, in the order of `table.ignored`. |
 | `table.next(state, event, passes)`, `table.permitted(state, passes)` | The same for a state that you keep yourself, such as in a database. `next` returns the new state. |
-| `table.audit(states, events)` | Lists the pairs with no row in `unhandled`, and those with only guarded rows in `guarded_only`. Each is listed once, in the order of `states` and then of `events`. It also lists rows, in `unlisted` and `hidden`. |
+| `table.audit(states, events)` | Lists the pairs with no row in `unhandled`, and those with only guarded rows in `guarded_only`. Each is listed once, in the order of `states` and then of `events`. It also lists rows, in `unlisted` and `hidden`, and events to ignore, in `unlisted_ignored`. |
 | `machine.route(targets, passes)`, `table.route(state, targets, passes)` | Returns the shortest run of events that leads to any of the targets, or none if there's no route. Each `RouteStep` has its `event`, and the state that it leads `to`. The machine doesn't move. |
 | `table.survey(states, starts, finals)` | Lists the states that are `unreachable`, those that are `stuck`, and those in `depends_on_guards`. |
 
@@ -89,7 +89,7 @@ demo/main.stet is a longer example, of an order system.
 - **`send`'s `passes` can't read the machine that it's moving,** or the whole of a record that holds it. So `order.machine.send(event, check => order.passes(check))` doesn't compile. Capture only the record's other fields, or keep a plain state in it and call `table.next`.
 - **States and events** are any values that can key a Map, such as variants, numbers, Text, tuples and records. Guards may hold floats too. If a table has no guards, use Text as their type and pass `_ => true`.
 
-Finding the rows for a state and an event takes two hash lookups, however large the table is. If there are none, one more says whether the event is ignored, however long that list is. An audit's time grows with the number of rows plus the number of pairs. A route's or a survey's grows with the number of rows plus the lengths of the lists that you give it.
+Finding the rows for a state and an event takes two hash lookups, however large the table is. If there are none, one more says whether the event is ignored, however long that list is. An audit's time grows with the number of rows, pairs and events to ignore. A route's or a survey's grows with the number of rows plus the lengths of the lists that you give it.
 
 ## Ignored events
 
@@ -98,7 +98,8 @@ An event is *ignored* in a state if it's in the table's `ignored` list, and the 
 - **Sending an ignored event succeeds,** judges no guard and leaves the machine where it is. `next` returns the state that it was given.
 - **In a state that has rows for the event, they decide.** If all of their guards fail, it's refused with those guards, even though it's in the list.
 - **An ignored event is permitted,** since sending it would succeed. So `permitted` takes longer with a long list, and isn't empty in a state with no rows.
-- **An audit, a route and a survey look only at rows.** `unhandled` still has a pair whose event is ignored, so you can see where the list applies. An audit doesn't check the list itself.
+- **An audit finds a misspelled event to ignore.** `unlisted_ignored` has each event to ignore that isn't among those that you gave it, once, in the order of `table.ignored`. In a printed audit each has a line after the rows' lines, such as `ignored event timr: unlisted`. A name that's Text is quoted, as it is in a row's line.
+- **A route, a survey and an audit's other lists look only at rows.** `unhandled` still has a pair whose event is ignored, so you can see where the list applies.
 
 ## Routes
 
@@ -144,6 +145,7 @@ These rules are proved for Int states, Text events and Int guards: for every tab
 - Of the pairs that you ask about, `unhandled` has exactly those with no row, and `guarded_only` those with only guarded rows. Each is listed once, in the order of your states and then of your events.
 - A pair that you ask about, and that's in neither list, is accepted in every context.
 - `unlisted` and `hidden` have exactly the unlisted rows and the hidden rows, once each and in the table's order. Each entry's details are right, including which names aren't listed or which row hides it.
+- `unlisted_ignored` has exactly the events to ignore that aren't among your events, once each and in the order of the table's list.
 - If no row is unlisted, a machine that starts in a listed state stays in the listed states, whatever the events and contexts.
 - Deleting the hidden rows changes no next state, no refusal and no list of permitted events, in any state or context.
 

@@ -217,12 +217,13 @@ pub data HiddenRow<State, Event> {
   hidden_by: Int,
 }
 
-// The pairs are on the first line, and each reported row has a line after it.
+// The pairs are on the first line, and each reported row or event to ignore has a line after it.
 pub Audit<State: Shown, Event: Shown> is Shown {
   fn text(self) -> Text {
     var text = "unhandled: {@unhandled}, guarded only: {@guarded_only}"
     for row in @unlisted { text.add("\n{row}") }
     for row in @hidden { text.add("\n{row}") }
+    for event in @unlisted_ignored { text.add("\nignored event {describe_name(event)}: unlisted") }
     text
   }
 }
@@ -254,9 +255,16 @@ fn describe_row<State: Shown, Event: Shown>(
   "row {position} {names}"
 }
 
+// Prints a name as `describe_row` does. A tuple can't have just one part, but an array quotes its
+// items in the same way.
+fn describe_name<Name: Shown>(name: Name) -> Text {
+  names: [read Name; 1] = [name]
+  "{names}".trim_prefix("[").trim_suffix("]")
+}
+
 // Looks at every pair of one of `states` and one of `events`. Pairs are reported once each, in the
-// order of `states` and then of `events`. Rows are reported from the whole table, in its order, so
-// the lists should be complete.
+// order of `states` and then of `events`. Rows and events to ignore are reported from the whole
+// table, in its order, so the lists should be complete.
 pub fn Table.audit(self, states: [State], events: [Event]) -> Audit<State, Event> {
   claim result.covers(@rows, (state, event) => states.has(state) and events.has(event))
   claim pairs_follow(result.unhandled, states, events)
@@ -269,15 +277,17 @@ pub fn Table.audit(self, states: [State], events: [Event]) -> Audit<State, Event
 
   claim follows(result.unlisted_ignored, @ignored)
 
+  listed_events = Set.of(events)
   var audit = Audit<State, Event> {
     unhandled: [],
     guarded_only: [],
     unlisted: unlisted_rows(@rows, states, events),
     hidden: hidden_rows(@rows),
+    unlisted_ignored: once_each(@ignored, event => not listed_events.has(event)),
   }
 
   distinct_states = Set.of(states).keys()
-  distinct_events = Set.of(events).keys()
+  distinct_events = listed_events.keys()
   proof set_keeps_order(states)
   proof set_keeps_order(events)
   for i, state in distinct_states {
@@ -420,6 +430,26 @@ pub fn Machine.permitted(self, passes: pure fn(Guard) -> Bool uses nothing) -> L
       + ignored_in(@table.rows, @table.ignored, @state)
 
   @table.permitted(@state, passes)
+}
+
+// Lists the items that are wanted, in the order in which they first appear.
+fn once_each<T: Key + Copy>(items: [T], is_wanted: fn(T) -> Bool) -> List<T> {
+  claim every item: T { result.has(item) == (items.has(item) and is_wanted(item)) }
+
+  claim follows(result, items)
+
+  var kept = Set<T>()
+  for at, item in items {
+    invariant every other: T {
+      kept.has(other) == (items[..at].has(other) and is_wanted(other))
+    }
+
+    invariant follows(kept.keys(), items)
+
+    if is_wanted(item) { kept.add(item) }
+  }
+
+  kept.keys()
 }
 
 fn Row.is_open(self, passes: fn(Guard) -> Bool) -> Bool {

@@ -977,11 +977,12 @@ test "ignored events are permitted, once each, after those that have rows" {
   expect table.permitted("broken", _ => false) == ["ping", "timer", "press"]
 }
 
-test "an audit, a route and a survey look only at rows" {
+test "an audit's pairs, a route and a survey look only at rows" {
   table = Table.new(stray_rows, ignored: ["timer", "ping"])
   expect table.audit(["closed", "open"], ["press", "timer"]) == Audit<Text, Text> {
     unhandled: [("closed", "timer"), ("open", "press")],
     guarded_only: [("closed", "press")],
+    unlisted_ignored: ["ping"],
   }
 
   expect pairs(table.route("closed", ["open"], _ => true)) == some([("press", "open")])
@@ -990,14 +991,18 @@ test "an audit, a route and a survey look only at rows" {
     == Survey<Text> { unreachable: [], stuck: [], depends_on_guards: ["closed"] }
 }
 
-test "the list makes no difference to an audit, a route or a survey" (seed: u64) {
+test "the list makes no difference to an audit's other lists, a route or a survey" (seed: u64) {
   var rng = random.new(seed)
   rows = draw_maze(edit rng)
   plain = Table.new(rows)
   table = Table.new(rows, ignored: List.filled_by(rng.below(5), _ => rng.below(4)))
   states = draw_states(edit rng, 10)
   targets = draw_states(edit rng, 3)
-  expect table.audit(states, [0, 1, 2]) == plain.audit(states, [0, 1, 2])
+  expect table.audit(states, [0, 1, 2]) == Audit {
+    ..plain.audit(states, [0, 1, 2]),
+    unlisted_ignored: if table.ignored.has(3) { [3] } else { [] },
+  }
+
   for start in 0..maze_size {
     route = table.route(start, targets, guard => guard)
     expect route == plain.route(start, targets, guard => guard)
@@ -1008,6 +1013,7 @@ test "the list makes no difference to an audit, a route or a survey" (seed: u64)
 
 test "a printed audit has a line for a misspelled event to ignore" {
   audit = Table.new(stray_rows, ignored: ["timr"]).audit(["closed", "open"], ["press", "timer"])
+  expect audit.unlisted_ignored == ["timr"]
   expect "{audit}".lines() == [
     `unhandled: [("closed", "timer"), ("open", "press")], guarded only: [("closed", "press")]`,
     `ignored event "timr": unlisted`,
@@ -1030,4 +1036,16 @@ test "unlisted events to ignore are printed after the rows, once each and in the
     `ignored event "timer": unlisted`,
     `ignored event "ping": unlisted`,
   ]
+}
+
+test "an event to ignore is quoted just as it is in a row's line" {
+  doors = Table<Door, Signal, Check>.new([], ignored: [:timer])
+  expect "{doors.audit([], [])}".lines()[1..] == ["ignored event timer: unlisted"]
+
+  odd = Table<Int, Text, Int>.new([Row { from: 0, event: "[a\n\"] ", to: 0 }], ["[a\n\"] "])
+  expect "{odd.audit([0], [])}".lines()[1..]
+    == [`row 0 (0, "[a\n\"] ", 0): unlisted event`, `ignored event "[a\n\"] ": unlisted`]
+
+  nested = Table<Int, List<List<Int>>, Int>.new([], ignored: [[[1]]])
+  expect "{nested.audit([], [])}".lines()[1..] == ["ignored event [[1]]: unlisted"]
 }

@@ -64,28 +64,6 @@ pub fn Table.survey(self, states: [State], starts: [State], finals: [State]) -> 
   }
 }
 
-// Lists the states that are wanted, in the order in which they first appear.
-fn once_each<State: Key + Copy>(states: [State], is_wanted: fn(State) -> Bool) -> List<State> {
-  claim every state: State {
-    result.has(state) == (states.has(state) and is_wanted(state))
-  }
-
-  claim follows(result, states)
-
-  var kept = Set<State>()
-  for at, state in states {
-    invariant every other: State {
-      kept.has(other) == (states[..at].has(other) and is_wanted(other))
-    }
-
-    invariant follows(kept.keys(), states)
-
-    if is_wanted(state) { kept.add(state) }
-  }
-
-  kept.keys()
-}
-
 fn possible_rows<State: Key + Copy, Event: Key + Copy, Guard: Copy>(
   rows: [Row<State, Event, Guard>],
 ) -> List<Row<State, Event, Guard>> {

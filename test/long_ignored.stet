@@ -1,5 +1,6 @@
 // A send mustn't slow down as the list of events to ignore grows, and nor may a route. The list
-// here has a million events, so searching it for each send or each state would take minutes.
+// here has a million events, so searching it for each send or each state would take minutes. So
+// would searching an audit's events for each one.
 import statetable { Machine, Row, Table }
 
 const ignored_count = 1_000_000
@@ -41,4 +42,13 @@ fn main() {
   route = Table.new(chain, ignored).route(0, [chain_length], _ => true)
   if route?.size != chain_length { fail WrongAnswer { call: "route" } }
   if Clock.monotonic() - start > time_limit { fail TooSlow { call: "permitted or route" } }
+
+  audit_start = Clock.monotonic()
+  half = ignored_count / 2
+  audit = doors.table.audit([], ignored[..half])
+  if audit.unlisted_ignored != ignored[half..] or "{audit}".count("\n") != rows.size + half {
+    fail WrongAnswer { call: "audit" }
+  }
+
+  if Clock.monotonic() - audit_start > time_limit { fail TooSlow { call: "audit" } }
 }
