@@ -22,6 +22,7 @@ None.
 16. From any state that such a machine can enter and that the survey doesn't report, there's a route to a final state in every context.
 17. An event that's ignored leaves the machine in its state, and no guard is judged for it.
 18. Where a state has a row for an event, the list of events to ignore makes no difference to what sending it does.
+19. Asking for repeated guards reports every row whose guard equals that of an earlier row for the same state and event, and no other row. They're in the table's order, once each.
 
 An event is *ignored* in a state if it's in the table's list of events to ignore, and the state has no row for it.
 

@@ -1,6 +1,6 @@
 # statetable
 
-A flat state machine for Stet programs. You declare it as rows of state, event, optional guard and next state. It takes events, ignores the stray ones that you name, says which are permitted now, gives a reason for every refusal, and audits the table for gaps, misspelled names and hidden rows. It also finds the shortest route to a state, and surveys where a machine can get stuck.
+A flat state machine for Stet programs. You declare it as rows of state, event, optional guard and next state. It takes events, ignores the stray ones that you name, says which are permitted now, gives a reason for every refusal, and audits the table for gaps, misspelled names and hidden rows. It also finds repeated guards and the shortest route to a state, and surveys where a machine can get stuck.
 
 Add it to your program with `stet add DIR local/statetable`, where DIR is this folder.
 
@@ -54,6 +54,7 @@ fn main() {
   Console.print("{audit.unhandled}")  // [(closed, press_close), (closed, timer), (open, press_open)]
   Console.print("{audit.guarded_only}")  // [(closed, press_open)]
   Console.print("{audit.unlisted} {audit.hidden} {audit.unlisted_ignored}")  // [] [] []
+  Console.print("{door_table.repeated_guards()}")  // []
 
   // The doors can always close again, but opening them depends on a guard.
   closing = door_table.survey(Door.all, starts: [:closed], finals: [:closed])
@@ -76,20 +77,23 @@ demo/main.stet is a longer example, of an order system.
 | `machine.permitted(passes)` | Lists the events that `send` would accept, in the order in which the state's rows first name them. Those that it would ignore come last, in the order of `table.ignored`. |
 | `table.next(state, event, passes)`, `table.permitted(state, passes)` | The same for a state that you keep yourself, such as in a database. `next` returns the new state. |
 | `table.audit(states, events)` | Lists the pairs with no row in `unhandled`, and those with only guarded rows in `guarded_only`. Each is listed once, in the order of `states` and then of `events`. It also lists rows, in `unlisted` and `hidden`, and events to ignore, in `unlisted_ignored`. |
+| `table.repeated_guards()` | Lists each row whose guard equals that of an earlier row for the same state and event. |
 | `machine.route(targets, passes)`, `table.route(state, targets, passes)` | Returns the shortest run of events that leads to any of the targets, or none if there's no route. Each `RouteStep` has its `event`, and the state that it leads `to`. The machine doesn't move. |
 | `table.survey(states, starts, finals)` | Lists the states that are `unreachable`, those that are `stuck`, and those in `depends_on_guards`. |
 
 - **If several rows pass, the one that was declared first wins,** and no guard is judged after it. A row with no guard always passes, so put it last as a fallback. Rows after it for the same state and event are never taken.
 - **Give an audit all of your states and events.** `unlisted` has each row whose state, event or next state isn't in your lists, and `is_from_unlisted`, `is_event_unlisted` and `is_to_unlisted` say which. A final state that you left out on purpose is reported just like a misspelled one.
 - **An audit's `hidden`** has each row, guarded or not, that comes after a row with no guard for the same state and event, whatever lists you give. `hidden_by` is the position of the first such row. A row can be both unlisted and hidden.
-- **An audit doesn't compare guards.** So it doesn't report a row just for repeating an earlier row's guard, though that row is never taken either.
+- **An audit doesn't compare guards.** So it doesn't report a row just for repeating an earlier row's guard, though that row is never taken either. Ask `repeated_guards` as well.
+- **`repeated_guards`** reports a row whether or not it's hidden, and never one with no guard. `repeats` is the position of the first row with that state, event and guard. An entry prints as `row 1 (placed, pay, held): repeats the guard of row 0`.
+- **`repeated_guards` needs guards that can key a Map,** as states and events do. With other guards, such as floats or stored functions, that call doesn't compile, and every other call still works.
 - **A reported row** has its `position` in `table.rows`, counted from 0, and its `from`, `event` and `to`. Each list of rows is in the table's order, and names a row at most once. A printed audit has its pairs on one line, and then a line for each entry of `unlisted` and of `hidden`, such as `row 0 (placed, pay, payed): unlisted next state` or `row 1 (placed, pay, paid): hidden by row 0`.
 - **A `Refusal`** has the `state`, the `event` and a `reason`. That's `:no_row`, or `:guards_failed(guards)` with the guard of each row for that state and event, in the table's order.
 - **`passes` judges one guard** against whatever context it captures. The compiler doesn't let it use ports or change anything, so read the clock or the database before the call.
 - **`send`'s `passes` can't read the machine that it's moving,** or the whole of a record that holds it. So `order.machine.send(event, check => order.passes(check))` doesn't compile. Capture only the record's other fields, or keep a plain state in it and call `table.next`.
 - **States and events** are any values that can key a Map, such as variants, numbers, Text, tuples and records. Guards may hold floats too. If a table has no guards, use Text as their type and pass `_ => true`.
 
-Finding the rows for a state and an event takes two hash lookups, however large the table is. If there are none, one more says whether the event is ignored, however long that list is. An audit's time grows with the number of rows, pairs and events to ignore. A route's or a survey's grows with the number of rows plus the lengths of the lists that you give it.
+Finding the rows for a state and an event takes two hash lookups, however large the table is. If there are none, one more says whether the event is ignored, however long that list is. An audit's time grows with the number of rows, pairs and events to ignore, and that of `repeated_guards` only with the number of rows. A route's or a survey's grows with the number of rows plus the lengths of the lists that you give it.
 
 ## Ignored events
 
@@ -149,6 +153,10 @@ These rules are proved for Int states, Text events and Int guards: for every tab
 - If no row is unlisted, a machine that starts in a listed state stays in the listed states, whatever the events and contexts.
 - Deleting the hidden rows changes no next state, no refusal and no list of permitted events, in any state or context.
 
+**Repeated guards**
+- `repeated_guards` lists exactly the rows that repeat the guard of an earlier row for the same state and event, once each and in the table's order. Each entry's details are right, including the first row that it repeats.
+- A row that it lists is never the first for its state and event to pass, in any context.
+
 **Routes**
 - Sending a route's events in order, in the same context, succeeds at each step, visits the states that it gives and ends in a target. No step is an ignored event.
 - No shorter run reaches a target, and "no route" means that none does. Ties are broken as [Routes](#routes) says.
@@ -176,8 +184,8 @@ test/misuse.sh checks that callers who try are refused.
 
 - That the package has no call but `send` that can change a machine, and none that can change a table (test/only_send_edits.sh).
 - That finding a route judges no guard after an event's winning row.
-- The printed messages, including a printed audit, route or survey.
+- The printed messages, including a printed audit, repeated guard, route or survey.
 - Other types, such as tuples for states, records for events and floats or stored functions for guards, on a few examples.
-- Speed, and that machines share a table, on tables of up to a million rows or ignored events or so (test/large.stet, test/wide.stet, test/long_audit.stet, test/long_search.stet and test/long_ignored.stet).
+- Speed, and that machines share a table, on tables of up to a million rows or ignored events or so (test/large.stet, test/wide.stet, test/long_audit.stet, test/long_repeats.stet, test/long_search.stet and test/long_ignored.stet).
 
 Generated tables are also compared with a plain version that reads every row. No rule relies on a check at run time.

@@ -73,6 +73,24 @@ pub fn machine_stays_listed(
   }
 }
 
+// No event is ever taken by a row that's said to repeat a guard, so such a row is always a slip.
+pub fn repeated_guard_never_wins(
+  table: Table<Int, Text, Int>,
+  state: Int,
+  event: Text,
+  passing: Set<Int>,
+) -> Bool {
+  claim result
+
+  winner = table.rows.find_where(
+    row => row.from == state
+      and row.event == event
+      and not (row.guard is some(guard) and not passing.has(guard))
+  )
+
+  table.repeated_guards().all(entry => entry.position != winner)
+}
+
 type Answer = moved(Int) | refused(Refusal<Int, Text, Int>)
 
 fn answer(table: Table<Int, Text, Int>, state: Int, event: Text, passing: Set<Int>) -> Answer {

@@ -6,7 +6,7 @@
 
 pub module
 
-part route, survey, proofs/route, proofs/statetable, proofs/survey
+part repeats, route, survey, proofs/route, proofs/statetable, proofs/survey
 
 must not panic
 
@@ -190,7 +190,7 @@ pub data Audit<State, Event> {
   // These rows name a state or an event that the audit wasn't given.
   unlisted: List<UnlistedRow<State, Event>> = [],
   // These come after a row with no guard for the same state and event, so they're never taken.
-  // Guards aren't compared, so a row isn't here just for repeating an earlier row's guard.
+  // Guards aren't compared, so it takes `repeated_guards` to find a row that repeats one.
   hidden: List<HiddenRow<State, Event>> = [],
   // These are in the table's list of events to ignore, but the audit wasn't given them.
   unlisted_ignored: List<Event> = [],

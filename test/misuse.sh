@@ -73,4 +73,9 @@ accepted 'count = table.ignored.size'
 refused private-field 'table.ignored.clear()'
 refused private-field 'table.ignored_set.clear()'
 
+# Only `repeated_guards` needs guards that can key a Map.
+accepted 'count = table.repeated_guards().size'
+accepted 'count = Table<Int, Int, F64>.new([]).audit([], []).hidden.size'
+refused unmet-trait 'count = Table<Int, Int, F64>.new([]).repeated_guards().size'
+
 exit $status

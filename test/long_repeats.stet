@@ -1,0 +1,37 @@
+// The time to find repeated guards grows only with the rows. Each table here has a million rows for
+// one state and event, so comparing each guard with the earlier ones would take minutes.
+import statetable { RepeatedGuard, Row, Table }
+
+const row_count = 1_000_000
+
+// Each search takes under a second.
+const time_limit = 10s
+
+data WrongAnswer { guard_count: Int }
+data TooSlow { guard_count: Int }
+
+// The first `guard_count` rows have different guards, and the rest repeat those in turn.
+fn find_repeats(guard_count: Int) {
+  table = Table.new(List.filled_by(row_count, n => Row<Text, Text, Int> {
+    from: "a",
+    event: "go",
+    guard: n % guard_count,
+    to: "b",
+  }))
+
+  expected = List.filled_by(row_count - guard_count, n => RepeatedGuard<Text, Text> {
+    position: guard_count + n,
+    from: "a",
+    event: "go",
+    to: "b",
+    repeats: n % guard_count,
+  })
+
+  start = Clock.monotonic()
+  if table.repeated_guards() != expected { fail WrongAnswer { guard_count } }
+  if Clock.monotonic() - start > time_limit { fail TooSlow { guard_count } }
+}
+
+fn main() {
+  for guard_count in [row_count, row_count / 2, 1] { find_repeats(guard_count) }
+}
