@@ -23,6 +23,7 @@ None.
 17. An event that's ignored leaves the machine in its state, and no guard is judged for it.
 18. Where a state has a row for an event, the list of events to ignore makes no difference to what sending it does.
 19. Asking for repeated guards reports every row whose guard equals that of an earlier row for the same state and event, and no other row. They're in the table's order, once each.
+20. The events that have a row that passes are exactly the permitted events that wouldn't be ignored, in the same order. Listing them judges only guards that sending some event would.
 
 An event is *ignored* in a state if it's in the table's list of events to ignore, and the state has no row for it.
 

@@ -42,6 +42,7 @@ fn main() {
 
   lift.is_moving = false
   Console.print("{doors.permitted(check => lift.passes(check))}")  // [press_open, timer]
+  Console.print("{doors.permitted_by_rows(check => lift.passes(check))}")  // [press_open]
   if doors.route([:open], check => lift.passes(check)) is some(steps) {
     Console.print("{steps}")  // [press_open → open]
   }
@@ -75,7 +76,8 @@ demo/main.stet is a longer example, of an order system.
 | `machine.state` | The current state. |
 | `machine.send(event, passes)` | Takes or ignores the event, or fails with a `Refusal` and changes nothing. |
 | `machine.permitted(passes)` | Lists the events that `send` would accept, in the order in which the state's rows first name them. Those that it would ignore come last, in the order of `table.ignored`. |
-| `table.next(state, event, passes)`, `table.permitted(state, passes)` | The same for a state that you keep yourself, such as in a database. `next` returns the new state. |
+| `machine.permitted_by_rows(passes)` | Lists just the permitted events that have a row that passes, in the same order. A row that leads back to its own state counts. |
+| `table.next(state, event, passes)`, `table.permitted(state, passes)`, `table.permitted_by_rows(state, passes)` | The same for a state that you keep yourself, such as in a database. `next` returns the new state. |
 | `table.audit(states, events)` | Lists the pairs with no row in `unhandled`, and those with only guarded rows in `guarded_only`. Each is listed once, in the order of `states` and then of `events`. It also lists rows, in `unlisted` and `hidden`, and events to ignore, in `unlisted_ignored`. |
 | `table.repeated_guards()` | Lists each row whose guard equals that of an earlier row for the same state and event. |
 | `machine.route(targets, passes)`, `table.route(state, targets, passes)` | Returns the shortest run of events that leads to any of the targets, or none if there's no route. Each `RouteStep` has its `event`, and the state that it leads `to`. The machine doesn't move. |
@@ -102,6 +104,7 @@ An event is *ignored* in a state if it's in the table's `ignored` list, and the 
 - **Sending an ignored event succeeds,** judges no guard and leaves the machine where it is. `next` returns the state that it was given.
 - **In a state that has rows for the event, they decide.** If all of their guards fail, it's refused with those guards, even though it's in the list.
 - **An ignored event is permitted,** since sending it would succeed. So `permitted` takes longer with a long list, and isn't empty in a state with no rows.
+- **For a menu, use `permitted_by_rows`.** It leaves out the events that would be ignored, and takes no longer with a long list.
 - **An audit finds a misspelled event to ignore.** `unlisted_ignored` has each event to ignore that isn't among those that you gave it, once, in the order of `table.ignored`. In a printed audit each has a line after the rows' lines, such as `ignored event timr: unlisted`. A name that's Text is quoted, as it is in a row's line.
 - **A route, a survey and an audit's other lists look only at rows.** `unhandled` still has a pair whose event is ignored, so you can see where the list applies.
 
@@ -143,7 +146,8 @@ These rules are proved for Int states, Text events and Int guards: for every tab
 **Permitted events**
 - An event is listed as permitted exactly when sending it in the same context would succeed.
 - Each is listed once, in the order given under [Calls](#calls).
-- `permitted` judges only guards that sending some event would.
+- `permitted_by_rows` lists exactly the permitted events that wouldn't be ignored, in the same order.
+- `permitted` and `permitted_by_rows` judge only guards that sending some event would.
 
 **Audits**
 - Of the pairs that you ask about, `unhandled` has exactly those with no row, and `guarded_only` those with only guarded rows. Each is listed once, in the order of your states and then of your events.
@@ -175,7 +179,7 @@ These rules are proved for Int states, Text events and Int guards: for every tab
 
 ## What the compiler enforces
 
-- `passes` can't use a port or change what it captures, in any of the six calls that take it. That `permitted` and `send` agree depends on this.
+- `passes` can't use a port or change what it captures, in any of the eight calls that take it. That `permitted` and `send` agree depends on this.
 - Your code can't set a machine's state or table, or a table's rows or list of events to ignore. It can replace a whole machine with a new one.
 
 test/misuse.sh checks that callers who try are refused.

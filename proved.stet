@@ -37,6 +37,24 @@ pub fn permitted_agrees_with_send(
   is_listed
 }
 
+// The events that have a row that passes are exactly the permitted events that wouldn't be ignored,
+// and are in the same order.
+pub fn permitted_by_rows_drops_only_ignored(
+  machine: Machine<Int, Text, Int>,
+  passing: Set<Int>,
+) -> List<Text> {
+  spec table = machine.table
+  spec permitted = machine.permitted(guard => passing.has(guard))
+
+  claim result.is_prefix_of(permitted)
+  claim every event: Text {
+    result.has(event)
+      == (permitted.has(event) and not is_ignored(table.rows, table.ignored, machine.state, event))
+  }
+
+  machine.permitted_by_rows(guard => passing.has(guard))
+}
+
 // An audit gives no false comfort: a pair that it doesn't report is accepted in every context.
 pub fn unreported_pair_is_accepted(
   table: Table<Int, Text, Int>,
@@ -312,6 +330,36 @@ pub fn table_permitted_judges_in_turn(
 
   proof entries_match_rows(table, state)
   table.permitted(state, guard => judge(guard, passing))
+}
+
+// So does listing just those that have a row that passes.
+pub fn permitted_by_rows_judges_in_turn(
+  machine: Machine<Int, Text, Int>,
+  passing: Set<Int>,
+) -> List<Text> {
+  claim before judge(guard, _) {
+    any event: Text {
+      is_in_turn(guard, rows_for(machine.table.rows, machine.state, event), passing)
+    }
+  }
+
+  proof entries_match_rows(machine.table, machine.state)
+  machine.permitted_by_rows(guard => judge(guard, passing))
+}
+
+pub fn table_permitted_by_rows_judges_in_turn(
+  table: Table<Int, Text, Int>,
+  state: Int,
+  passing: Set<Int>,
+) -> List<Text> {
+  claim before judge(guard, _) {
+    any event: Text {
+      is_in_turn(guard, rows_for(table.rows, state, event), passing)
+    }
+  }
+
+  proof entries_match_rows(table, state)
+  table.permitted_by_rows(state, guard => judge(guard, passing))
 }
 
 // Sending a route's events in order succeeds at each step, visits the states that it gives, and

@@ -152,7 +152,9 @@ pub fn Table.permitted(
   events
 }
 
-fn Table.permitted_by_rows(
+// Lists just the permitted events that have a row that passes, even one that leads back to `state`.
+// So it's `permitted` without the events that would be ignored, and never reads their list.
+pub fn Table.permitted_by_rows(
   self,
   state: State,
   passes: pure fn(Guard) -> Bool uses nothing,
@@ -430,6 +432,19 @@ pub fn Machine.permitted(self, passes: pure fn(Guard) -> Bool uses nothing) -> L
       + ignored_in(@table.rows, @table.ignored, @state)
 
   @table.permitted(@state, passes)
+}
+
+// Lists the events that `send` would take by a row now, as `Table.permitted_by_rows` does.
+pub fn Machine.permitted_by_rows(self, passes: pure fn(Guard) -> Bool uses nothing) -> List<Event> {
+  claim every event: Event {
+    result.has(event) == can_take(@table.rows, @state, event, passes)
+  }
+
+  claim has_no_repeats(result)
+  claim result
+    == events_of(@table.rows, @state).filter(event => can_take(@table.rows, @state, event, passes))
+
+  @table.permitted_by_rows(@state, passes)
 }
 
 // Lists the items that are wanted, in the order in which they first appear.

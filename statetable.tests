@@ -1105,3 +1105,37 @@ test "the repeated guards are those that a search of the earlier rows finds" (se
 
   expect Table.new(rows).repeated_guards() == expected
 }
+
+test "a menu can leave out ignored events, and keep a row that leads back to its own state" {
+  rows = stray_rows + [Row { from: "open", event: "ping", to: "open" }]
+  table = Frozen.of(Table.new(rows, ignored: ["timer", "ping"]))
+  doors = Machine.new(table, "closed")
+  expect doors.permitted_by_rows(_ => true) == ["press"]
+  expect doors.permitted_by_rows(_ => false) == []
+  expect table.permitted_by_rows("open", _ => false) == ["timer", "ping"]
+  expect table.permitted_by_rows("broken", _ => true) == []
+
+  expect doors.permitted(_ => true) == ["press", "timer", "ping"]
+  expect doors.permitted(_ => false) == ["timer", "ping"]
+  expect table.permitted("open", _ => false) == ["timer", "ping"]
+  expect table.permitted("broken", _ => true) == ["timer", "ping"]
+}
+
+test "the events with a row that passes are the permitted ones that aren't ignored, judged in turn" (
+  rows: List<SmallRow>,
+  ignored: List<Small>,
+  state: Small,
+  passing: List<Small>,
+) {
+  expected = Table.new(rows, ignored)
+    .permitted(state, guard => passing.has(guard))
+    .filter(event => scan(rows, state, event, passing) is :moved(_))
+
+  machine = Machine.new(Frozen.of(Table.new(numbered(rows), ignored)), state)
+  expect machine.permitted_by_rows(at => judge_in_turn(at, rows, state, rows[at].event, passing))
+    == expected
+  expect machine.table.permitted_by_rows(
+    state,
+    at => judge_in_turn(at, rows, state, rows[at].event, passing),
+  ) == expected
+}

@@ -1,6 +1,6 @@
-// A send mustn't slow down as the list of events to ignore grows, and nor may a route. The list
-// here has a million events, so searching it for each send or each state would take minutes. So
-// would searching an audit's events for each one.
+// A send mustn't slow down as the list of events to ignore grows, and nor may a route or
+// `permitted_by_rows`. The list here has a million events, so searching it for each call or each
+// state would take minutes. So would searching an audit's events for each one.
 import statetable { Machine, Row, Table }
 
 const ignored_count = 1_000_000
@@ -34,6 +34,14 @@ fn main() {
     }
 
     fail WrongAnswer { call: "refused send" }
+  }
+
+  for _ in 0..ignored_count {
+    if doors.permitted_by_rows(_ => true) != ["press"] {
+      fail WrongAnswer { call: "permitted_by_rows" }
+    }
+
+    if Clock.monotonic() - start > time_limit { fail TooSlow { call: "permitted_by_rows" } }
   }
 
   if doors.permitted(_ => false) != ignored { fail WrongAnswer { call: "permitted" } }

@@ -46,6 +46,7 @@ refused() {
 # A judge can read its context and do nothing else, or `permitted` and `send` could disagree.
 for call in 'machine.send(0, ' '_ = machine.permitted(' \
   '_ = table.next(0, 0, ' '_ = table.permitted(0, ' \
+  '_ = machine.permitted_by_rows(' '_ = table.permitted_by_rows(0, ' \
   '_ = machine.route([0], ' '_ = table.route(0, [0], '
 do
   accepted "${call}_ => count > 1)"
