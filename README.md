@@ -111,6 +111,7 @@ An event is *ignored* in a state if it's in the table's `ignored` list, and the 
 ## Routes
 
 - **A route assumes an unchanging context.** Each step goes where sending its event would, with the same `passes` throughout. If taking a step changes what a guard says, ask again from there.
+- **"No route" doesn't mean "never".** It only says that no run gets there in this context. For "never", see [Might this still ship?](#might-this-still-ship)
 - **From a target, the route has no steps.** That's an empty list, where "no route" is none.
 - **Between equally short routes,** the first step where they differ decides. The event that comes first among that state's permitted events wins.
 - **`passes` must cope with the guards of states that the machine isn't in yet.** A route of two steps or more may need them, and so may "no route". So a guard on a payment should fail for an order that has none, and not panic.
@@ -130,6 +131,36 @@ A state is *reached* if it's a starting state, or a chain of possible rows leads
 | `depends_on_guards` | The reached states that are neither stuck nor safe. A final state is *safe*. So is a state with an event that has a row with no guard, if all of that event's possible rows lead to states already found safe. No other state is safe. |
 
 Each list names a state once, in the order of `states`. A reached state that isn't listed is judged like the rest, and comes after the listed ones: first the starting states in their order, and then the others, in the order in which possible rows first give them as a next state. Any list that you give may be empty or have repeats. A survey prints its three lists by name, on one line.
+
+### Might this still ship?
+
+A new order has no route to shipped while `paid_in_full` fails, though it can pay and then ship. A survey judges no guards, so start one in the order's state, and ask whether that state is stuck.
+
+```stet
+import local/statetable { Row, Table }
+
+type Status = placed | paid | shipped | canceled
+type Action = pay | cancel | ship
+type Check = paid_in_full
+
+const orders = Table<Status, Action, Check>.new([
+  Row { from: :placed, event: :pay, to: :paid },
+  Row { from: :placed, event: :cancel, to: :canceled },
+  Row { from: :paid, event: :ship, guard: :paid_in_full, to: :shipped },
+])
+
+fn might_ship(status: Status) -> Bool {
+  not orders.survey([], starts: [status], finals: [:shipped]).stuck.has(status)
+}
+
+fn main() {
+  Console.print("{orders.route(:placed, [:shipped], _ => false) is none}")  // true
+  Console.print("{might_ship(:placed)}")  // true, since only canceled is stuck
+  Console.print("{might_ship(:canceled)}")  // false
+}
+```
+
+An order whose state is stuck will never ship, whatever the events and contexts. Any other only might, since the guards on its way may never pass.
 
 ## What's proved
 

@@ -1139,3 +1139,10 @@ test "the events with a row that passes are the permitted ones that aren't ignor
     at => judge_in_turn(at, rows, state, rows[at].event, passing),
   ) == expected
 }
+
+test "an unpaid order has no route to shipped, but a survey says that it might still ship" {
+  table = Table.new(payment_rows)
+  expect table.route("placed", ["shipped"], _ => false) is none
+  expect table.survey([], starts: ["placed"], finals: ["shipped"]).stuck == ["canceled"]
+  expect table.survey([], starts: ["canceled"], finals: ["shipped"]).stuck == ["canceled"]
+}
