@@ -328,7 +328,6 @@ pub fn table_permitted_judges_in_turn(
     }
   }
 
-  proof entries_match_rows(table, state)
   table.permitted(state, guard => judge(guard, passing))
 }
 

@@ -37,6 +37,8 @@ pub fn Table.route(
 
     // No target has been seen, since the search ends at the first one.
     invariant every target in targets { not seen.has(target) }
+
+    // The states that have been seen are those that have a visit.
     invariant every other: State { seen.has(other) == has_visit(visits, other) }
 
     // Every step from one before `at` leads to a state that has been seen.
@@ -56,7 +58,6 @@ pub fn Table.route(
     steps = @steps_from(visits[at].state, passes)
     for tried, step in steps {
       invariant every other: State { seen.has(other) == has_visit(visits, other) }
-      invariant every target in targets { not seen.has(target) }
       invariant @rows.count(row => not seen.has(row.to)) + visits.size <= work_left
 
       prove steps.has(step) and is_step(step, @rows, from, passes)

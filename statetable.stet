@@ -147,7 +147,6 @@ pub fn Table.permitted(
     if look_up(@index, state, event).is_empty() { events.push(event) }
   }
 
-  prove events == by_rows + ignored_in(@rows, @ignored, state)
   proof ignored_adds_no_repeats(by_rows, @rows, @ignored, state)
   events
 }

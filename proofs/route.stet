@@ -263,14 +263,7 @@ proof fn visit_is_nearer<State: Key + Copy, Event: Key + Copy, Guard: Copy>(
       has_visit(visits, state_after(run, start, run.size))
     }
   } by {
-    prove is_run(run[..run.size - 1], rows, start, passes)
     better_run_ends_sooner(visits, at, run[..run.size - 1], rows, start, passes)
-    prove is_step(
-      run[run.size - 1],
-      rows,
-      state_after(run[..run.size - 1], start, run.size - 1),
-      passes,
-    )
   }
 }
 
