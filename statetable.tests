@@ -1146,3 +1146,98 @@ test "an unpaid order has no route to shipped, but a survey says that it might s
   expect table.survey([], starts: ["placed"], finals: ["shipped"]).stuck == ["canceled"]
   expect table.survey([], starts: ["canceled"], finals: ["shipped"]).stuck == ["canceled"]
 }
+
+test "a refusal quotes its guards but not its state or event, and names a guard for each row" {
+  table = Table<Text, Text, Text>.new([
+    Row { from: "in review", event: "approve", guard: "signed", to: "paid" },
+    Row { from: "in review", event: "approve", guard: "small", to: "paid" },
+    Row { from: "in review", event: "approve", guard: "signed", to: "held" },
+  ])
+
+  expect table.next("in review", "approve", _ => false) fails Refusal(refusal)
+    and "{refusal}"
+      == `approve was refused in state in review: these guards failed: ["signed", "small", "signed"]`
+  expect table.next("in review", "ship", _ => false) fails Refusal(refusal)
+    and "{refusal}" == "ship was refused in state in review: no row applies"
+}
+
+test "a printed audit gives its pairs, unlisted rows, hidden rows and events to ignore, in turn" {
+  table = Table<Text, Text, Text>.new(
+    [
+      Row { from: "a", event: "go", to: "b" },
+      Row { from: "a", event: "go", guard: "g", to: "a" },
+      Row { from: "b", event: "go", guard: "g", to: "c" },
+    ],
+    ignored: ["tick", "stop"],
+  )
+
+  expect "{table.audit(["a", "b"], ["go", "stop"])}".lines() == [
+    `unhandled: [("a", "stop"), ("b", "stop")], guarded only: [("b", "go")]`,
+    `row 2 ("b", "go", "c"): unlisted next state`,
+    `row 1 ("a", "go", "a"): hidden by row 0`,
+    `ignored event "tick": unlisted`,
+  ]
+}
+
+type Amount = over(Int)
+
+test "a guard that holds a number is only repeated by one with the same number" {
+  table = Table<Text, Text, Amount>.new([
+    Row { from: "placed", event: "pay", guard: :over(1000), to: "held" },
+    Row { from: "placed", event: "pay", guard: :over(100), to: "in_review" },
+    Row { from: "placed", event: "pay", guard: :over(1000), to: "paid" },
+    Row { from: "placed", event: "pay", guard: :over(5000), to: "canceled" },
+  ])
+
+  expect table.repeated_guards()
+    == [RepeatedGuard { position: 2, from: "placed", event: "pay", to: "paid", repeats: 0 }]
+}
+
+test "events can be listed, a route found and a survey made when guards are floats" {
+  rows: List<Row<Text, Text, F64>> = [
+    Row { from: "idle", event: "load", guard: 630.0, to: "ready" },
+    Row { from: "idle", event: "alarm", to: "stopped" },
+    Row { from: "ready", event: "go", guard: 500.0, to: "moving" },
+  ]
+
+  lift = Machine.new(Frozen.of(Table.new(rows, ignored: ["go"])), "idle")
+  expect lift.permitted_by_rows(limit => 400.0 < limit) == ["load", "alarm"]
+  expect pairs(lift.route(["moving"], limit => 400.0 < limit))
+    == some([("load", "ready"), ("go", "moving")])
+
+  expect lift.permitted_by_rows(limit => 600.0 < limit) == ["load", "alarm"]
+  expect lift.route(["moving"], limit => 600.0 < limit) is none
+
+  expect lift.permitted_by_rows(limit => 700.0 < limit) == ["alarm"]
+  expect lift.permitted(limit => 700.0 < limit) == ["alarm", "go"]
+
+  expect lift.table.survey(["idle", "ready", "moving", "stopped"], ["idle"], ["moving"])
+    == Survey<Text> { unreachable: [], stuck: ["stopped"], depends_on_guards: ["idle", "ready"] }
+}
+
+test "a table with no rows and an event to ignore can be asked anything" {
+  table = Table<Text, Text, Text>.new([], ignored: ["ping"])
+  expect table.permitted("a", _ => true) == ["ping"]
+  expect table.permitted_by_rows("a", _ => true) == []
+  expect table.route("a", ["b"], _ => true) is none
+  expect table.repeated_guards() == []
+  expect table.audit(["a", "b"], ["ping"])
+    == Audit<Text, Text> { unhandled: [("a", "ping"), ("b", "ping")], guarded_only: [] }
+  expect table.survey(["a", "b", "c"], ["b", "a"], ["b"])
+    == Survey<Text> { unreachable: ["c"], stuck: ["a"], depends_on_guards: [] }
+}
+
+test "a route and a survey print states that are tuples" {
+  // A state is a floor, and whether the doors are open.
+  table = Table<(Int, Bool), Text, Text>.new([
+    Row { from: (1, true), event: "wait", to: (1, true) },
+    Row { from: (1, true), event: "shut", to: (1, false) },
+    Row { from: (1, false), event: "up", to: (2, false) },
+    Row { from: (2, false), event: "open", guard: "level", to: (2, true) },
+  ])
+
+  route = table.route((1, true), [(2, true)], guard => guard == "level") else panic("no route")
+  expect "{route}" == "[shut → (1, false), up → (2, false), open → (2, true)]"
+  expect "{table.survey([(3, true), (2, false)], [(1, true)], [(2, true)])}"
+    == "unreachable: [(3, true)], stuck: [], depends on guards: [(2, false), (1, true), (1, false)]"
+}
