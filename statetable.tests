@@ -14,6 +14,12 @@ const door_table = Table<Door, Signal, Check>.new([
   Row { from: :closing, event: :shut, to: :open },
 ])
 
+// The doors at their simplest, for the tests that need Text names to misspell or to see quoted.
+const text_door_rows: List<Row<Text, Text, Text>> = [
+  Row { from: "closed", event: "press", guard: "at_floor", to: "open" },
+  Row { from: "open", event: "timer", to: "closed" },
+]
+
 test "a row with no guard is always taken" {
   expect door_table.next(:closing, :press_open, _ => false) == :open
 }
@@ -181,7 +187,8 @@ test "a row with two misspelled names is reported once, for both" {
   expect "{audit}".ends_with(`row 0 ("plaecd", "pya", "paid"): unlisted state, event`)
 }
 
-const repeating_table = Table<Text, Text, Text>.new([
+// Row 3 hides the two rows after it. Row 1 repeats a guard, but isn't hidden.
+const hiding_table = Table<Text, Text, Text>.new([
   Row { from: "a", event: "go", guard: "g", to: "b" },
   Row { from: "a", event: "go", guard: "g", to: "a" },
   Row { from: "b", event: "go", to: "a" },
@@ -191,7 +198,7 @@ const repeating_table = Table<Text, Text, Text>.new([
 ])
 
 test "the first row with no guard hides the rest, but a repeated guard hides nothing" {
-  expect repeating_table.audit(["a", "b"], ["go"]) == Audit {
+  expect hiding_table.audit(["a", "b"], ["go"]) == Audit {
     unhandled: [],
     guarded_only: [],
     hidden: [
@@ -202,7 +209,7 @@ test "the first row with no guard hides the rest, but a repeated guard hides not
 }
 
 test "hidden rows are found whatever is listed, so a row can be both unlisted and hidden" {
-  audit = repeating_table.audit([], [])
+  audit = hiding_table.audit([], [])
   expect audit.unhandled == [] and audit.guarded_only == []
   expect audit.unlisted.map(row => row.position) == [0, 1, 2, 3, 4, 5]
   expect audit.unlisted.all(
@@ -232,7 +239,7 @@ test "a printed audit goes on to give each unlisted row, and which names aren't 
 }
 
 test "a printed audit goes on to give each hidden row, and the row that hides it" {
-  expect "{repeating_table.audit(["a", "b"], ["go"])}".lines() == [
+  expect "{hiding_table.audit(["a", "b"], ["go"])}".lines() == [
     "unhandled: [], guarded only: []",
     `row 4 ("a", "go", "b"): hidden by row 3`,
     `row 5 ("a", "go", "a"): hidden by row 3`,
@@ -345,23 +352,25 @@ test "the index agrees with reading every row" (
   }
 }
 
-data Step { event: Small, passing: List<Small> }
+// An event to send, and the guards that pass when it's sent.
+data Attempt { event: Small, passing: List<Small> }
 
 test "a run of events agrees with reading every row" (
   rows: List<SmallRow>,
   ignored: List<Small>,
-  steps: List<Step>,
+  attempts: List<Attempt>,
 ) {
   var machine = Machine.new(Frozen.of(Table.new(rows, ignored)), 0), state: Small = 0
-  for step in steps {
-    match scan(rows, state, step.event, step.passing, ignored) {
+  for attempt in attempts {
+    match scan(rows, state, attempt.event, attempt.passing, ignored) {
       :moved(to) => {
-        machine.send(step.event, guard => step.passing.has(guard))
+        machine.send(attempt.event, guard => attempt.passing.has(guard))
         state = to
       }
       :refused(reason) => {
-        expect machine.send(step.event, guard => step.passing.has(guard)) fails Refusal(refusal)
-          and refusal == Refusal { state, event: step.event, reason }
+        expect machine.send(attempt.event, guard => attempt.passing.has(guard)) fails Refusal(
+          refusal
+        ) and refusal == Refusal { state, event: attempt.event, reason }
       }
     }
 
@@ -593,7 +602,10 @@ test "an audit of many states and events keeps their order, and repeats no pair"
   expect Table.new(rows).audit(states, events) == expected
 }
 
-fn pairs<State: Copy, Event: Copy>(route: List<RouteStep<State, Event>>?) -> List<(Event, State)>? {
+// Gives each step as its event and next state, which is shorter to write out.
+fn as_tuples<State: Copy, Event: Copy>(
+  route: List<RouteStep<State, Event>>?,
+) -> List<(Event, State)>? {
   route.map(steps => steps.map(step => (step.event, step.to)))
 }
 
@@ -606,9 +618,9 @@ test "of equally short routes, the one whose event is permitted first wins" {
     Row { from: "c", event: "z", to: "e" },
   ])
 
-  expect pairs(table.route("a", ["e"], _ => false)) == some([("x", "c"), ("z", "e")])
-  expect pairs(table.route("a", ["b", "c"], _ => false)) == some([("x", "c")])
-  expect pairs(table.route("a", ["e"], _ => true)) == some([("y", "b"), ("z", "e")])
+  expect as_tuples(table.route("a", ["e"], _ => false)) == some([("x", "c"), ("z", "e")])
+  expect as_tuples(table.route("a", ["b", "c"], _ => false)) == some([("x", "c")])
+  expect as_tuples(table.route("a", ["e"], _ => true)) == some([("y", "b"), ("z", "e")])
   expect table.route("a", ["c"], _ => true) is none
 }
 
@@ -619,11 +631,11 @@ const circling_table = Table<Text, Text, Text>.new([
 
 test "a route can't use a fallback while the guard before it passes" {
   expect circling_table.route("a", ["b"], _ => true) is none
-  expect pairs(circling_table.route("a", ["b"], _ => false)) == some([("go", "b")])
+  expect as_tuples(circling_table.route("a", ["b"], _ => false)) == some([("go", "b")])
 }
 
 test "a target has a route with no steps, even if it has no rows" {
-  expect pairs(door_table.route(:jammed, [:open, :jammed], _ => true)) == some([])
+  expect as_tuples(door_table.route(:jammed, [:open, :jammed], _ => true)) == some([])
   expect door_table.route(:jammed, [:open], _ => true) is none
 }
 
@@ -650,7 +662,7 @@ test "a route to cancel an order doesn't ask about its payment, whichever row co
   if each(false, true) { rows.swap(0, 1) }
   machine = Machine.new(Frozen.of(Table.new(rows)), "placed")
   route = machine.route(["canceled"], guard => panic("judged {guard}"))
-  expect pairs(route) == some([("cancel", "canceled")])
+  expect as_tuples(route) == some([("cancel", "canceled")])
   expect machine.table.route("placed", ["canceled"], guard => panic("judged {guard}")) == route
 }
 
@@ -664,9 +676,9 @@ test "a route of two steps judges no guard that's two steps away" {
     Row { from: "e", event: "z", guard: "h", to: "f" },
   ])
 
-  expect pairs(table.route("a", ["e"], guard => guard == "g" or panic("judged {guard}")))
+  expect as_tuples(table.route("a", ["e"], guard => guard == "g" or panic("judged {guard}")))
     == some([("y", "c"), ("z", "e")])
-  expect pairs(table.route("a", ["e", "d"], guard => guard == "g" or panic("judged {guard}")))
+  expect as_tuples(table.route("a", ["e", "d"], guard => guard == "g" or panic("judged {guard}")))
     == some([("x", "b"), ("z", "d")])
 }
 
@@ -778,28 +790,25 @@ test "finding a route judges no guard in a state that's as far away as its end" 
   }
 }
 
-const lift_table = Table<Text, Text, Text>.new([
-  Row { from: "closed", event: "press", guard: "g", to: "open" },
-  Row { from: "open", event: "timer", to: "closed" },
-  Row { from: "closed", event: "fault", to: "broken" },
-])
+const faulty_doors =
+  Table.new(text_door_rows + [Row { from: "closed", event: "fault", to: "broken" }])
 
-const lift_states: List<Text> = ["closed", "open", "broken", "open"]
+const door_states: List<Text> = ["closed", "open", "broken", "open"]
 
 test "rows that leave a final state count like any others" {
-  expect lift_table.survey(lift_states, ["closed"], ["closed"])
+  expect faulty_doors.survey(door_states, ["closed"], ["closed"])
     == Survey<Text> { unreachable: [], stuck: ["broken"], depends_on_guards: [] }
 }
 
 test "with no final states all that's reached is stuck, and with no starts nothing is reached" {
-  expect lift_table.survey(lift_states, ["closed"], [])
+  expect faulty_doors.survey(door_states, ["closed"], [])
     == Survey<Text> { unreachable: [], stuck: ["closed", "open", "broken"], depends_on_guards: [] }
-  expect lift_table.survey(lift_states, [], ["closed"])
+  expect faulty_doors.survey(door_states, [], ["closed"])
     == Survey<Text> { unreachable: ["closed", "open", "broken"], stuck: [], depends_on_guards: [] }
 }
 
 test "a starting state that isn't listed comes after the listed states" {
-  expect lift_table.survey(lift_states, ["lost", "closed"], ["closed"])
+  expect faulty_doors.survey(door_states, ["lost", "closed"], ["closed"])
     == Survey<Text> { unreachable: [], stuck: ["broken", "lost"], depends_on_guards: [] }
 }
 
@@ -905,28 +914,23 @@ test "what a survey says holds for a machine in any run, and in every context" (
   rows: List<SmallRow>,
   start: Small,
   finals: List<Small>,
-  steps: List<Step>,
+  attempts: List<Attempt>,
 ) {
   var machine = Machine.new(Frozen.of(Table.new(rows)), start), was_stuck = false
   survey = machine.table.survey([0, 1, 2], [start], finals)
-  for step in steps {
+  for attempt in attempts {
     was_stuck = was_stuck or survey.stuck.has(machine.state)
     if not was_stuck and not survey.depends_on_guards.has(machine.state) {
-      expect machine.route(finals, guard => step.passing.has(guard)) is not none
+      expect machine.route(finals, guard => attempt.passing.has(guard)) is not none
     }
 
-    machine.send(step.event, guard => step.passing.has(guard)) catch _ {}
+    machine.send(attempt.event, guard => attempt.passing.has(guard)) catch _ {}
     expect not survey.unreachable.has(machine.state)
     expect not (was_stuck and finals.has(machine.state))
   }
 }
 
-const stray_rows: List<Row<Text, Text, Text>> = [
-  Row { from: "closed", event: "press", guard: "at_floor", to: "open" },
-  Row { from: "open", event: "timer", to: "closed" },
-]
-
-const timer_table = Table.new(stray_rows, ignored: ["timer"])
+const timer_table = Table.new(text_door_rows, ignored: ["timer"])
 
 test "an ignored event succeeds and goes nowhere, unless the state has a row for it" {
   var doors = Machine.new(Frozen.of(timer_table), "closed")
@@ -945,7 +949,7 @@ test "an event that isn't in the list is still refused" {
 }
 
 test "a table gives its list back, and an event in it is still refused if its guards fail" {
-  table = Frozen.of(Table.new(stray_rows, ignored: ["press", "timer", "press"]))
+  table = Frozen.of(Table.new(text_door_rows, ignored: ["press", "timer", "press"]))
   expect table.ignored == ["press", "timer", "press"]
 
   var closed = Machine.new(table, "closed"), open = Machine.new(table, "open")
@@ -955,21 +959,21 @@ test "a table gives its list back, and an event in it is still refused if its gu
 }
 
 test "an event that no row names is ignored in every state, even one with no rows" {
-  table = Table.new(stray_rows, ignored: ["ping"])
+  table = Table.new(text_door_rows, ignored: ["ping"])
   state = each("closed", "open", "broken")
   expect table.next(state, "ping", guard => panic("judged {guard}")) == state
   expect table.next("closed", "timer", _ => true) fails Refusal { reason: :no_row, .. }
 }
 
 test "with an empty list, or with no list, nothing is ignored" {
-  for table in [Table.new(stray_rows, ignored: []), Table.new(stray_rows)] {
+  for table in [Table.new(text_door_rows, ignored: []), Table.new(text_door_rows)] {
     expect table.ignored == []
     expect table.next("closed", "timer", _ => true) fails Refusal { reason: :no_row, .. }
   }
 }
 
 test "ignored events are permitted, once each, after those that have rows" {
-  table = Frozen.of(Table.new(stray_rows, ignored: ["ping", "timer", "press", "ping"]))
+  table = Frozen.of(Table.new(text_door_rows, ignored: ["ping", "timer", "press", "ping"]))
   doors = Machine.new(table, "closed")
   expect doors.permitted(_ => true) == ["press", "ping", "timer"]
   expect doors.permitted(_ => false) == ["ping", "timer"]
@@ -978,14 +982,14 @@ test "ignored events are permitted, once each, after those that have rows" {
 }
 
 test "an audit's pairs, a route and a survey look only at rows" {
-  table = Table.new(stray_rows, ignored: ["timer", "ping"])
+  table = Table.new(text_door_rows, ignored: ["timer", "ping"])
   expect table.audit(["closed", "open"], ["press", "timer"]) == Audit<Text, Text> {
     unhandled: [("closed", "timer"), ("open", "press")],
     guarded_only: [("closed", "press")],
     unlisted_ignored: ["ping"],
   }
 
-  expect pairs(table.route("closed", ["open"], _ => true)) == some([("press", "open")])
+  expect as_tuples(table.route("closed", ["open"], _ => true)) == some([("press", "open")])
   expect table.route("closed", ["open"], _ => false) is none
   expect table.survey(["closed", "open"], ["closed"], ["open"])
     == Survey<Text> { unreachable: [], stuck: [], depends_on_guards: ["closed"] }
@@ -1012,7 +1016,7 @@ test "the list makes no difference to an audit's other lists, a route or a surve
 }
 
 test "a printed audit has a line for a misspelled event to ignore" {
-  audit = Table.new(stray_rows, ignored: ["timr"]).audit(["closed", "open"], ["press", "timer"])
+  audit = Table.new(text_door_rows, ignored: ["timr"]).audit(["closed", "open"], ["press", "timer"])
   expect audit.unlisted_ignored == ["timr"]
   expect "{audit}".lines() == [
     `unhandled: [("closed", "timer"), ("open", "press")], guarded only: [("closed", "press")]`,
@@ -1021,14 +1025,14 @@ test "a printed audit has a line for a misspelled event to ignore" {
 }
 
 test "an audit prints no more if every event to ignore is listed" {
-  for table in [timer_table, Table.new(stray_rows)] {
+  for table in [timer_table, Table.new(text_door_rows)] {
     expect "{table.audit(["closed", "open"], ["press", "timer"])}"
       == `unhandled: [("closed", "timer"), ("open", "press")], guarded only: [("closed", "press")]`
   }
 }
 
 test "unlisted events to ignore are printed after the rows, once each and in their list's order" {
-  table = Table.new(stray_rows, ignored: ["timr", "timer", "ping", "timr"])
+  table = Table.new(text_door_rows, ignored: ["timr", "timer", "ping", "timr"])
   expect "{table.audit(["closed", "open"], ["press"])}".lines() == [
     `unhandled: [("open", "press")], guarded only: [("closed", "press")]`,
     `row 1 ("open", "timer", "closed"): unlisted event`,
@@ -1107,7 +1111,7 @@ test "the repeated guards are those that a search of the earlier rows finds" (se
 }
 
 test "a menu can leave out ignored events, and keep a row that leads back to its own state" {
-  rows = stray_rows + [Row { from: "open", event: "ping", to: "open" }]
+  rows = text_door_rows + [Row { from: "open", event: "ping", to: "open" }]
   table = Frozen.of(Table.new(rows, ignored: ["timer", "ping"]))
   doors = Machine.new(table, "closed")
   expect doors.permitted_by_rows(_ => true) == ["press"]
@@ -1202,7 +1206,7 @@ test "events can be listed, a route found and a survey made when guards are floa
 
   lift = Machine.new(Frozen.of(Table.new(rows, ignored: ["go"])), "idle")
   expect lift.permitted_by_rows(limit => 400.0 < limit) == ["load", "alarm"]
-  expect pairs(lift.route(["moving"], limit => 400.0 < limit))
+  expect as_tuples(lift.route(["moving"], limit => 400.0 < limit))
     == some([("load", "ready"), ("go", "moving")])
 
   expect lift.permitted_by_rows(limit => 600.0 < limit) == ["load", "alarm"]
