@@ -312,17 +312,18 @@ test "events may be records, and a repeated guard is named for each row, even if
 // Generated tables have few values, so that their rows often share a state and an event.
 type Small = Int where 0 <= it <= 2
 type SmallRow = Row<Small, Small, Small>
-type Outcome = moved(Small) | refused(Reason<Small>)
+
+type Outcome<State, Guard> = moved(State) | refused(Reason<Guard>)
 
 // The plain version, which reads every row from the top.
-fn scan(
-  rows: [SmallRow],
-  state: Small,
-  event: Small,
-  passing: [Small],
-  ignored: [Small] = [],
-) -> Outcome {
-  var failed = List<Small>()
+fn scan<Name: Equal + Copy, Guard: Equal + Copy>(
+  rows: [Row<Name, Name, Guard>],
+  state: Name,
+  event: Name,
+  passing: [Guard],
+  ignored: [Name] = [],
+) -> Outcome<Name, Guard> {
+  var failed = List<Guard>()
   for row in rows {
     if row.from != state or row.event != event { continue }
     guard = row.guard else return :moved(row.to)
@@ -343,8 +344,10 @@ test "the index agrees with reading every row" (
   expect table.ignored == ignored
   for state in 0..=2 {
     for event in 0..=2 {
-      outcome = Outcome.moved(table.next(state, event, guard => passing.has(guard))) catch refusal {
-        Outcome.refused(refusal.reason)
+      outcome: Outcome<Small, Small> = :moved(
+        table.next(state, event, guard => passing.has(guard))
+      ) catch refusal {
+        :refused(refusal.reason)
       }
 
       expect outcome == scan(rows, state, event, passing, ignored)
@@ -430,30 +433,40 @@ fn scan_hidden<Name: Equal + Copy, Guard>(
   hidden
 }
 
-test "an audit lists what's refused when every guard fails, and the slips that a scan finds" (
-  rows: List<SmallRow>,
-  ignored: List<Small>,
-  states: List<Small>,
-  events: List<Small>,
-) {
-  var expected = Audit<Small, Small> { unhandled: [], guarded_only: [] }
-  expected.unlisted = scan_unlisted(rows, states, events)
-  expected.hidden = scan_hidden(rows)
+// The plain version, which sends each pair's event while every guard fails.
+fn scan_audit<Name: Equal + Copy, Guard: Equal + Copy>(
+  rows: [Row<Name, Name, Guard>],
+  ignored: [Name],
+  states: [Name],
+  events: [Name],
+) -> Audit<Name, Name> {
+  var audit = Audit<Name, Name> { unhandled: [], guarded_only: [] }
+  audit.unlisted = scan_unlisted(rows, states, events)
+  audit.hidden = scan_hidden(rows)
   for event in ignored {
-    if not events.has(event) { expected.unlisted_ignored.push_unique(event) }
+    if not events.has(event) { audit.unlisted_ignored.push_unique(event) }
   }
 
   for state in states {
     for event in events {
       match scan(rows, state, event, []) {
         :moved(_) => {}
-        :refused(:no_row) => expected.unhandled.push_unique((state, event))
-        :refused(:guards_failed(_)) => expected.guarded_only.push_unique((state, event))
+        :refused(:no_row) => audit.unhandled.push_unique((state, event))
+        :refused(:guards_failed(_)) => audit.guarded_only.push_unique((state, event))
       }
     }
   }
 
-  expect Table.new(rows, ignored).audit(states, events) == expected
+  audit
+}
+
+test "an audit lists what's refused when every guard fails, and the slips that a scan finds" (
+  rows: List<SmallRow>,
+  ignored: List<Small>,
+  states: List<Small>,
+  events: List<Small>,
+) {
+  expect Table.new(rows, ignored).audit(states, events) == scan_audit(rows, ignored, states, events)
 }
 
 test "deleting the hidden rows changes no answer, and leaves none hidden" (
@@ -585,21 +598,7 @@ test "an audit of many states and events keeps their order, and repeats no pair"
   rows = draw_rows(edit rng)
   states = draw_values(edit rng, 20)
   events = draw_values(edit rng, 30)
-  var expected = Audit<Int, Int> { unhandled: [], guarded_only: [] }
-  expected.unlisted = scan_unlisted(rows, states, events)
-  expected.hidden = scan_hidden(rows)
-  for state in states {
-    own_rows = rows.filter(row => row.from == state)
-    for event in events {
-      if not own_rows.any(row => row.event == event) {
-        expected.unhandled.push_unique((state, event))
-      } else if not own_rows.any(row => row.event == event and row.guard is none) {
-        expected.guarded_only.push_unique((state, event))
-      }
-    }
-  }
-
-  expect Table.new(rows).audit(states, events) == expected
+  expect Table.new(rows).audit(states, events) == scan_audit(rows, [], states, events)
 }
 
 // Gives each step as its event and next state, which is shorter to write out.
@@ -1096,18 +1095,23 @@ test "a table of variants can be asked for repeated guards too" {
     == "[row 6 (closed, press_open, jammed): repeats the guard of row 3]"
 }
 
-test "the repeated guards are those that a search of the earlier rows finds" (seed: u64) {
-  var rng = random.new(seed)
-  rows = draw_maze(edit rng) + draw_maze(edit rng)
-  var expected = List<RepeatedGuard<Int, Int>>()
+// The plain version, which searches the earlier rows for each row.
+fn scan_repeats(rows: [Row<Int, Int, Bool>]) -> List<RepeatedGuard<Int, Int>> {
+  var repeated = List<RepeatedGuard<Int, Int>>()
   for position, row in rows {
     if row.guard is none { continue }
     repeats =
       rows[..position].find_where(earlier => Row { ..earlier, to: row.to } == row) else continue
-    expected.push(RepeatedGuard { position, from: row.from, event: row.event, to: row.to, repeats })
+    repeated.push(RepeatedGuard { position, from: row.from, event: row.event, to: row.to, repeats })
   }
 
-  expect Table.new(rows).repeated_guards() == expected
+  repeated
+}
+
+test "the repeated guards are those that a search of the earlier rows finds" (seed: u64) {
+  var rng = random.new(seed)
+  rows = draw_maze(edit rng) + draw_maze(edit rng)
+  expect Table.new(rows).repeated_guards() == scan_repeats(rows)
 }
 
 test "a menu can leave out ignored events, and keep a row that leads back to its own state" {
