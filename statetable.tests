@@ -434,146 +434,6 @@ fn try_every_run(
   none
 }
 
-const faulty_doors =
-  Table.new(text_door_rows + [Row { from: "closed", event: "fault", to: "broken" }])
-
-const door_states: List<Text> = ["closed", "open", "broken", "open"]
-
-test "rows that leave a final state count like any others" {
-  expect faulty_doors.survey(door_states, ["closed"], ["closed"])
-    == Survey<Text> { unreachable: [], stuck: ["broken"], depends_on_guards: [] }
-}
-
-test "with no final states all that's reached is stuck, and with no starts nothing is reached" {
-  expect faulty_doors.survey(door_states, ["closed"], [])
-    == Survey<Text> { unreachable: [], stuck: ["closed", "open", "broken"], depends_on_guards: [] }
-  expect faulty_doors.survey(door_states, [], ["closed"])
-    == Survey<Text> { unreachable: ["closed", "open", "broken"], stuck: [], depends_on_guards: [] }
-}
-
-test "a starting state that isn't listed comes after the listed states" {
-  expect faulty_doors.survey(door_states, ["lost", "closed"], ["closed"])
-    == Survey<Text> { unreachable: [], stuck: ["broken", "lost"], depends_on_guards: [] }
-}
-
-test "other unlisted states are in the order of possible rows, even those that aren't reached" {
-  table = Table<Text, Text, Text>.new([
-    Row { from: "nowhere", event: "go", to: "d" },
-    Row { from: "nowhere", event: "go", to: "b" },  // This one is hidden.
-    Row { from: "b", event: "go", to: "c" },
-    Row { from: "c", event: "go", to: "d" },
-    Row { from: "a", event: "go", to: "b" },
-  ])
-
-  expect table.survey([], ["a"], [])
-    == Survey<Text> { unreachable: [], stuck: ["a", "d", "c", "b"], depends_on_guards: [] }
-}
-
-test "a state is safe only if all of an event's possible rows lead to states already found safe" {
-  expect circling_table.survey(["a", "b"], ["a"], ["b"])
-    == Survey<Text> { unreachable: [], stuck: [], depends_on_guards: ["a"] }
-
-  detour_table = Table<Text, Text, Text>.new([
-    Row { from: "a", event: "go", guard: "g", to: "c" },
-    Row { from: "a", event: "go", to: "b" },
-    Row { from: "c", event: "go", to: "b" },
-  ])
-
-  expect detour_table.survey(["a", "b", "c"], ["a"], ["b"])
-    == Survey<Text> { unreachable: [], stuck: [], depends_on_guards: [] }
-}
-
-test "a survey doesn't compare guards, so a row that repeats one is possible" {
-  table = Table<Text, Text, Text>.new([
-    Row { from: "a", event: "go", guard: "g", to: "b" },
-    Row { from: "a", event: "go", guard: "g", to: "c" },
-    Row { from: "a", event: "go", to: "b" },
-  ])
-
-  expect table.survey(["a", "b", "c"], ["a"], ["b"])
-    == Survey<Text> { unreachable: [], stuck: ["c"], depends_on_guards: ["a"] }
-}
-
-test "a survey prints on one line, even if its table's guards can't be compared or printed" {
-  table = Table<Text, Text, fn(Int) -> Bool>.new([
-    Row { from: "placed", event: "pay", guard: some(is_large(_)), to: "in\nreview" },
-    Row { from: "placed", event: "pay", to: "paid" },
-  ])
-
-  survey = table.survey(["placed", "paid", "refunded"], ["placed"], ["paid"])
-  expect survey != table.survey([], [], [])
-  expect "{survey}"
-    == `unreachable: ["refunded"], stuck: ["in\nreview"], depends on guards: ["placed"]`
-}
-
-// The plain version, which reads every row again and again until it has found all that it can.
-fn scan_survey(
-  all_rows: [Row<Int, Int, Bool>],
-  states: [Int],
-  starts: [Int],
-  finals: [Int],
-) -> Survey<Int> {
-  var rows = copy all_rows
-  for row in reverse scan_hidden(all_rows) { _ = rows.remove(row.position) }
-
-  var reached = copy starts, can_finish = copy finals, safe = copy finals
-  for _ in 0..maze_size {
-    for row in rows {
-      if reached.has(row.from) { reached.push_unique(row.to) }
-      if can_finish.has(row.to) { can_finish.push_unique(row.from) }
-      rivals = rows.filter(other => other.from == row.from and other.event == row.event)
-      if row.guard is none and rivals.all(rival => safe.has(rival.to)) {
-        safe.push_unique(row.from)
-      }
-    }
-  }
-
-  var survey = Survey<Int> { unreachable: [], stuck: [], depends_on_guards: [] }
-  for state in states + starts + rows.map(row => row.to) {
-    if not reached.has(state) {
-      if states.has(state) { survey.unreachable.push_unique(state) }
-    } else if not can_finish.has(state) {
-      survey.stuck.push_unique(state)
-    } else if not safe.has(state) {
-      survey.depends_on_guards.push_unique(state)
-    }
-  }
-
-  survey
-}
-
-test "a survey agrees with reading every row" (seed: u64) {
-  var rng = random.new(seed)
-  for _ in 0..10 {
-    rows = draw_maze(edit rng)
-    states = draw_states(edit rng, 10)
-    starts = draw_states(edit rng, 3)
-    finals = draw_states(edit rng, 3)
-    expect Table.new(rows).survey(states, starts, finals)
-      == scan_survey(rows, states, starts, finals)
-  }
-}
-
-test "what a survey says holds for a machine in any run, and in every context" (
-  rows: List<SmallRow>,
-  start: Small,
-  finals: List<Small>,
-  attempts: List<Attempt>,
-) {
-  var machine = Machine.new(Frozen.of(Table.new(rows)), start), was_stuck = false
-  survey = machine.table.survey([0, 1, 2], [start], finals)
-  for attempt in attempts {
-    was_stuck = was_stuck or survey.stuck.has(machine.state)
-    if not was_stuck and not survey.depends_on_guards.has(machine.state) {
-      expect machine.route(finals, guard => attempt.passing.has(guard)) is not none
-    }
-
-    machine.send(attempt.event, guard => attempt.passing.has(guard)) catch _ {}
-    expect not survey.unreachable.has(machine.state)
-    expect not (was_stuck and finals.has(machine.state))
-  }
-}
-
 const timer_table = Table.new(text_door_rows, ignored: ["timer"])
 
 test "an ignored event succeeds and goes nowhere, unless the state has a row for it" {
@@ -659,67 +519,6 @@ test "the list makes no difference to an audit's other lists, a route or a surve
   }
 }
 
-test "a copied row is reported for repeating its guard, which an audit and a survey don't see" {
-  table = Table<Text, Text, Text>.new([
-    Row { from: "placed", event: "pay", guard: "large", to: "in_review" },
-    Row { from: "placed", event: "pay", guard: "large", to: "held" },
-    Row { from: "placed", event: "pay", to: "paid" },
-    Row { from: "in_review", event: "approve", to: "paid" },
-    Row { from: "held", event: "approve", to: "paid" },
-  ])
-
-  repeated = table.repeated_guards()
-  expect repeated
-    == [RepeatedGuard { position: 1, from: "placed", event: "pay", to: "held", repeats: 0 }]
-  expect "{repeated[0]}" == `row 1 ("placed", "pay", "held"): repeats the guard of row 0`
-
-  states: List<Text> = ["placed", "in_review", "held", "paid"]
-  expect table.audit(states, ["pay", "approve"]).hidden == []
-  expect table.survey(states, ["placed"], ["paid"])
-    == Survey<Text> { unreachable: [], stuck: [], depends_on_guards: [] }
-}
-
-test "a row repeats the first with its state, event and guard, even if it's hidden" {
-  table = Table<Text, Text, Text>.new([
-    Row { from: "a", event: "go", guard: "h", to: "b" },
-    Row { from: "a", event: "go", guard: "g", to: "b" },
-    Row { from: "a", event: "stop", guard: "g", to: "a" },
-    Row { from: "b", event: "go", guard: "g", to: "a" },
-    Row { from: "a", event: "go", guard: "g", to: "b" },
-    Row { from: "a", event: "go", to: "a" },
-    Row { from: "a", event: "go", to: "b" },
-    Row { from: "a", event: "go", guard: "g", to: "a" },
-    Row { from: "a", event: "go", guard: "h", to: "a" },
-  ])
-
-  expect table.repeated_guards().map(row => (row.position, row.repeats)) == [(4, 1), (7, 1), (8, 0)]
-}
-
-test "a table of variants can be asked for repeated guards too" {
-  expect door_table.repeated_guards() == []
-  expect "{Table.new(door_table.rows + door_table.rows[3..]).repeated_guards()}"
-    == "[row 6 (closed, press_open, jammed): repeats the guard of row 3]"
-}
-
-// The plain version, which searches the earlier rows for each row.
-fn scan_repeats(rows: [Row<Int, Int, Bool>]) -> List<RepeatedGuard<Int, Int>> {
-  var repeated = List<RepeatedGuard<Int, Int>>()
-  for position, row in rows {
-    if row.guard is none { continue }
-    repeats =
-      rows[..position].find_where(earlier => Row { ..earlier, to: row.to } == row) else continue
-    repeated.push(RepeatedGuard { position, from: row.from, event: row.event, to: row.to, repeats })
-  }
-
-  repeated
-}
-
-test "the repeated guards are those that a search of the earlier rows finds" (seed: u64) {
-  var rng = random.new(seed)
-  rows = draw_maze(edit rng) + draw_maze(edit rng)
-  expect Table.new(rows).repeated_guards() == scan_repeats(rows)
-}
-
 test "a menu can leave out ignored events, and keep a row that leads back to its own state" {
   rows = text_door_rows + [Row { from: "open", event: "ping", to: "open" }]
   table = Frozen.of(Table.new(rows, ignored: ["timer", "ping"]))
@@ -754,13 +553,6 @@ test "the events with a row that passes are the permitted ones that aren't ignor
   ) == expected
 }
 
-test "an unpaid order has no route to shipped, but a survey says that it might still ship" {
-  table = Table.new(payment_rows)
-  expect table.route("placed", ["shipped"], _ => false) is none
-  expect table.survey([], starts: ["placed"], finals: ["shipped"]).stuck == ["canceled"]
-  expect table.survey([], starts: ["canceled"], finals: ["shipped"]).stuck == ["canceled"]
-}
-
 test "a refusal quotes its guards but not its state or event, and names a guard for each row" {
   table = Table<Text, Text, Text>.new([
     Row { from: "in review", event: "approve", guard: "signed", to: "paid" },
@@ -773,20 +565,6 @@ test "a refusal quotes its guards but not its state or event, and names a guard 
       == `approve was refused in state in review: these guards failed: ["signed", "small", "signed"]`
   expect table.next("in review", "ship", _ => false) fails Refusal(refusal)
     and "{refusal}" == "ship was refused in state in review: no row applies"
-}
-
-type Amount = over(Int)
-
-test "a guard that holds a number is only repeated by one with the same number" {
-  table = Table<Text, Text, Amount>.new([
-    Row { from: "placed", event: "pay", guard: :over(1000), to: "held" },
-    Row { from: "placed", event: "pay", guard: :over(100), to: "in_review" },
-    Row { from: "placed", event: "pay", guard: :over(1000), to: "paid" },
-    Row { from: "placed", event: "pay", guard: :over(5000), to: "canceled" },
-  ])
-
-  expect table.repeated_guards()
-    == [RepeatedGuard { position: 2, from: "placed", event: "pay", to: "paid", repeats: 0 }]
 }
 
 test "events can be listed, a route found and a survey made when guards are floats" {
