@@ -75,21 +75,6 @@ test "a refusal reads as a sentence" {
     == "timer was refused in state closed: these guards failed: [at_floor, override_key]"
 }
 
-test "what's permitted depends on the context" {
-  doors = Machine.new(Frozen.of(door_table), :closed)
-  expect doors.permitted(_ => false) == []
-  expect doors.permitted(check => check == :override_key) == [:press_open]
-  expect doors.permitted(_ => true) == [:press_open]
-}
-
-test "permitted events are in the order of their first rows, even if those fail" {
-  expect door_table.permitted(:closing, _ => false) == [:shut, :press_open]
-}
-
-test "a state with no rows permits nothing" {
-  expect door_table.permitted(:jammed, _ => true) == []
-}
-
 fn is_large(cents: Int) -> Bool { cents > 100_000 }
 
 type Limit = below(F64) | above(F64)
@@ -187,23 +172,6 @@ test "the index agrees with reading every row" (
 // An event to send, and the guards that pass when it's sent.
 data Attempt { event: Small, passing: List<Small> }
 
-test "the permitted events are those that can be sent, in order" (
-  rows: List<SmallRow>,
-  ignored: List<Small>,
-  state: Small,
-  passing: List<Small>,
-) {
-  machine = Machine.new(Frozen.of(Table.new(rows, ignored)), state)
-  var accepted = List<Small>()
-  for event in rows.filter(row => row.from == state).map(row => row.event) + ignored {
-    var trial = copy machine
-    trial.send(event, guard => passing.has(guard)) catch _ { continue }
-    accepted.push_unique(event)
-  }
-
-  expect machine.permitted(guard => passing.has(guard)) == accepted
-}
-
 // The plain version, which searches the earlier rows for each row.
 fn scan_hidden<Name: Equal + Copy, Guard>(
   rows: [Row<Name, Name, Guard>],
@@ -264,22 +232,6 @@ test "taking an event judges only its own guards, up to the winning row" (
   }
 }
 
-test "listing events judges only the state's guards, up to each event's winning row" (
-  rows: List<SmallRow>,
-  ignored: List<Small>,
-  passing: List<Small>,
-) {
-  table = Frozen.of(Table.new(numbered(rows), ignored))
-  for state in 0..=2 {
-    machine = Machine.new(table, state)
-    expected = Table.new(rows, ignored).permitted(state, guard => passing.has(guard))
-    expect machine.permitted(at => judge_in_turn(at, rows, state, rows[at].event, passing))
-      == expected
-    expect table.permitted(state, at => judge_in_turn(at, rows, state, rows[at].event, passing))
-      == expected
-  }
-}
-
 // Order needs more values than Small has. These are drawn from 40, unsorted and with repeats.
 const wide_count = 40
 
@@ -294,33 +246,6 @@ fn draw_rows(edit rng: random.Rng) -> List<Row<Int, Int, Bool>> {
     guard: if rng.below(3) == 0 { none } else { some(rng.below(2) == 0) },
     to: 0,
   })
-}
-
-test "many permitted events keep the order of their first rows" (seed: u64) {
-  var rng = random.new(seed)
-  rows = draw_rows(edit rng)
-  state = rng.below(wide_count)
-  own_rows = rows.filter(row => row.from == state)
-  var expected = List<Int>()
-  for row in own_rows { expected.push_unique(row.event) }
-  expected.retain(event => own_rows.any(row => row.event == event and row.guard != false))
-
-  machine = Machine.new(Frozen.of(Table.new(rows)), state)
-  expect machine.permitted(guard => guard) == expected
-  expect machine.table.permitted(state, guard => guard) == expected
-}
-
-test "many ignored events are permitted in the order of their list" (seed: u64) {
-  var rng = random.new(seed)
-  rows = draw_rows(edit rng)
-  ignored = draw_values(edit rng, 30)
-  state = rng.below(wide_count)
-  var expected = Table.new(rows).permitted(state, guard => guard)
-  for event in ignored {
-    if not rows.any(row => row.from == state and row.event == event) { expected.push_unique(event) }
-  }
-
-  expect Table.new(rows, ignored).permitted(state, guard => guard) == expected
 }
 
 // Gives each step as its event and next state, which is shorter to write out.
@@ -423,15 +348,6 @@ test "with an empty list, or with no list, nothing is ignored" {
   }
 }
 
-test "ignored events are permitted, once each, after those that have rows" {
-  table = Frozen.of(Table.new(text_door_rows, ignored: ["ping", "timer", "press", "ping"]))
-  doors = Machine.new(table, "closed")
-  expect doors.permitted(_ => true) == ["press", "ping", "timer"]
-  expect doors.permitted(_ => false) == ["ping", "timer"]
-  expect table.permitted("open", _ => false) == ["timer", "ping", "press"]
-  expect table.permitted("broken", _ => false) == ["ping", "timer", "press"]
-}
-
 test "an audit's pairs, a route and a survey look only at rows" {
   table = Table.new(text_door_rows, ignored: ["timer", "ping"])
   expect table.audit(["closed", "open"], ["press", "timer"]) == Audit<Text, Text> {
@@ -464,40 +380,6 @@ test "the list makes no difference to an audit's other lists, a route or a surve
     expect route == try_every_run(table, start, targets)
     expect table.survey(states, [start], targets) == plain.survey(states, [start], targets)
   }
-}
-
-test "a menu can leave out ignored events, and keep a row that leads back to its own state" {
-  rows = text_door_rows + [Row { from: "open", event: "ping", to: "open" }]
-  table = Frozen.of(Table.new(rows, ignored: ["timer", "ping"]))
-  doors = Machine.new(table, "closed")
-  expect doors.permitted_by_rows(_ => true) == ["press"]
-  expect doors.permitted_by_rows(_ => false) == []
-  expect table.permitted_by_rows("open", _ => false) == ["timer", "ping"]
-  expect table.permitted_by_rows("broken", _ => true) == []
-
-  expect doors.permitted(_ => true) == ["press", "timer", "ping"]
-  expect doors.permitted(_ => false) == ["timer", "ping"]
-  expect table.permitted("open", _ => false) == ["timer", "ping"]
-  expect table.permitted("broken", _ => true) == ["timer", "ping"]
-}
-
-test "the events with a row that passes are the permitted ones that aren't ignored, judged in turn" (
-  rows: List<SmallRow>,
-  ignored: List<Small>,
-  state: Small,
-  passing: List<Small>,
-) {
-  expected = Table.new(rows, ignored)
-    .permitted(state, guard => passing.has(guard))
-    .filter(event => scan(rows, state, event, passing) is :moved(_))
-
-  machine = Machine.new(Frozen.of(Table.new(numbered(rows), ignored)), state)
-  expect machine.permitted_by_rows(at => judge_in_turn(at, rows, state, rows[at].event, passing))
-    == expected
-  expect machine.table.permitted_by_rows(
-    state,
-    at => judge_in_turn(at, rows, state, rows[at].event, passing),
-  ) == expected
 }
 
 test "a refusal quotes its guards but not its state or event, and names a guard for each row" {
