@@ -6,35 +6,13 @@
 
 pub module
 
-part audit, machine, permitted, repeats, route, survey
+part audit, machine, next, permitted, repeats, route, survey
 part proofs/route, proofs/statetable, proofs/survey
 
 must not panic
 
 // In the state `from`, `event` leads to the state `to`, if there's no guard or the guard passes.
 pub data Row<State, Event, Guard> { from: State, event: Event, guard: Guard? = none, to: State }
-
-// Says which event was refused, in which state, and why.
-pub data Refusal<State, Event, Guard> { state: State, event: Event, reason: Reason<Guard> }
-
-pub type Reason<Guard> =
-  // The table has no row for this state and event, and doesn't ignore the event.
-  | no_row
-  // It has some, and every one's guard failed. These are the guards, in the table's order.
-  | guards_failed(List<Guard>)
-
-pub Refusal<State: Shown, Event: Shown, Guard: Shown> is Shown {
-  fn text(self) -> Text { "{@event} was refused in state {@state}: {@reason}" }
-}
-
-pub Reason<Guard: Shown> is Shown {
-  fn text(self) -> Text {
-    match self {
-      :no_row => "no row applies"
-      :guards_failed(guards) => "these guards failed: {guards}"
-    }
-  }
-}
 
 // The rows for each state and event, in the order that they were declared.
 type RowIndex<State: Key, Event: Key, Guard> =
@@ -79,44 +57,6 @@ pub fn Table.new(
   Table { rows, ignored, index, ignored_set: Set.of(ignored) }
 }
 
-// Returns the state that `event` leads to from `state`, by the first row that passes. Guards are
-// judged in the table's order, and none is judged after that row. An ignored event leads to
-// `state`.
-pub fn Table.next(
-  self,
-  state: State,
-  event: Event,
-  passes: pure fn(Guard) -> Bool uses nothing,
-) -> State fails Refusal<State, Event, Guard> {
-  spec is_stray = is_ignored(@rows, @ignored, state, event)
-
-  claim succeeds == (is_stray or can_take(@rows, state, event, passes))
-  claim if succeeds {
-    if is_stray { result == state } else { leads_to(@rows, state, event, passes, result) }
-  }
-
-  // It never makes up a move, or gets past a guard that failed.
-  claim if succeeds and not (is_stray and result == state) {
-    any row in @rows {
-      row.from == state
-        and row.event == event
-        and row.to == result
-        and not (row.guard is some(guard) and not passes(guard))
-    }
-  }
-
-  claim if fails Refusal(refusal) { explains(refusal, @rows, state, event, passes) }
-
-  rows = look_up(@index, state, event)
-  if rows.is_empty() {
-    if @ignored_set.has(event) { return state }
-    fail Refusal { state, event, reason: :no_row }
-  }
-
-  if rows.first_where(row => row.is_open(passes)) is some(row) { return row.to }
-  fail Refusal { state, event, reason: :guards_failed(rows.filter_map(row => row.guard)) }
-}
-
 // Lists the items that are wanted, in the order in which they first appear.
 fn once_each<T: Key + Copy>(items: [T], is_wanted: fn(T) -> Bool) -> List<T> {
   claim every item: T { result.has(item) == (items.has(item) and is_wanted(item)) }
@@ -135,10 +75,6 @@ fn once_each<T: Key + Copy>(items: [T], is_wanted: fn(T) -> Bool) -> List<T> {
   }
 
   kept.keys()
-}
-
-fn Row.is_open(self, passes: fn(Guard) -> Bool) -> Bool {
-  if @guard is some(guard) { passes(guard) } else { true }
 }
 
 fn look_up<State: Key, Event: Key, Guard>(
@@ -186,16 +122,6 @@ pub spec fn events_of<State: Key + Copy, Event: Key + Copy, Guard: Copy>(
   if last.from == state and not earlier.has(last.event) { earlier + [last.event] } else { earlier }
 }
 
-// The event is in the list, and the state has no row for it.
-pub spec fn is_ignored<State: Key + Copy, Event: Key + Copy, Guard: Copy>(
-  rows: [Row<State, Event, Guard>],
-  ignored: [Event],
-  state: State,
-  event: Event,
-) -> Bool {
-  ignored.has(event) and rows_for(rows, state, event).size == 0
-}
-
 pub spec fn without_repeats<T: Key + Copy>(items: [T]) -> [T] {
   claim has_no_repeats(result)
   claim every item: T { result.has(item) == items.has(item) }
@@ -203,50 +129,6 @@ pub spec fn without_repeats<T: Key + Copy>(items: [T]) -> [T] {
   last = items.last() else return []
   earlier = without_repeats(items[..items.size - 1])
   if earlier.has(last) { earlier } else { earlier + [last] }
-}
-
-pub spec fn Row.is_blocked(self, passes: fn(Guard) -> Bool) -> Bool {
-  @guard is some(guard) and not passes(guard)
-}
-
-// Some row for this state and event passes.
-pub spec fn can_take<State: Key + Copy, Event: Key + Copy, Guard: Copy>(
-  rows: [Row<State, Event, Guard>],
-  state: State,
-  event: Event,
-  passes: fn(Guard) -> Bool,
-) -> Bool {
-  any row in rows {
-    row.from == state and row.event == event and not row.is_blocked(passes)
-  }
-}
-
-// The first row for this state and event that passes has `to` as its next state.
-pub spec fn leads_to<State: Key + Copy, Event: Key + Copy, Guard: Copy>(
-  rows: [Row<State, Event, Guard>],
-  state: State,
-  event: Event,
-  passes: fn(Guard) -> Bool,
-  to: State,
-) -> Bool {
-  candidates = rows_for(rows, state, event)
-  candidates.find_where(row => not row.is_blocked(passes)) is some(at) and candidates[at].to == to
-}
-
-pub spec fn explains<State: Key + Copy, Event: Key + Copy, Guard: Copy>(
-  refusal: Refusal<State, Event, Guard>,
-  rows: [Row<State, Event, Guard>],
-  state: State,
-  event: Event,
-  passes: fn(Guard) -> Bool,
-) -> Bool {
-  candidates = rows_for(rows, state, event)
-  refusal.state == state and refusal.event == event and match refusal.reason {
-    :no_row => candidates.size == 0
-    :guards_failed(guards) => guards.size == candidates.size > 0 and every at, guard in guards {
-      identical(candidates[at].guard, some(guard)) and not passes(guard)
-    }
-  }
 }
 
 pub spec fn has_no_repeats<T: Equal>(items: [T]) -> Bool {
