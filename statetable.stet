@@ -3,11 +3,15 @@
 //
 // Guards are plain values. Each call takes a function, `passes`, which judges them against the
 // caller's context. It can't have effects, so it always gives the same guard the same verdict.
+//
+// This file has the table and its index, and each of the parts below has one subject. A part ends
+// with the spec functions that its claims use, and has its tests beside it and its lemmas in
+// proofs/. Rules about several calls are in proved.stet.
 
 pub module
 
-part audit, machine, next, permitted, repeats, route, survey
-part proofs/route, proofs/statetable, proofs/survey
+part audit, machine, next, order, permitted, repeats, route, survey
+part proofs/audit, proofs/order, proofs/permitted, proofs/route, proofs/survey
 
 must not panic
 
@@ -17,6 +21,23 @@ pub data Row<State, Event, Guard> { from: State, event: Event, guard: Guard? = n
 // The rows for each state and event, in the order that they were declared.
 type RowIndex<State: Key, Event: Key, Guard> =
   Map<State, Map<Event, List<Row<State, Event, Guard>>>>
+
+fn look_up<State: Key, Event: Key, Guard>(
+  index: RowIndex<State, Event, Guard>,
+  state: State,
+  event: Event,
+) -> [Row<State, Event, Guard>] {
+  by_event = index.get(state) else return []
+  rows = by_event.get(event) else return []
+  rows
+}
+
+spec fn indexed_events<State: Key, Event: Key + Copy, Guard>(
+  index: RowIndex<State, Event, Guard>,
+  state: State,
+) -> [Event] {
+  if index.get(state) is some(by_event) { by_event.keys() } else { [] }
+}
 
 // A table never changes, and can be a constant.
 pub type Table<State: Key + Copy + Owned, Event: Key + Copy + Owned, Guard: Copy + Owned> {
@@ -57,43 +78,6 @@ pub fn Table.new(
   Table { rows, ignored, index, ignored_set: Set.of(ignored) }
 }
 
-// Lists the items that are wanted, in the order in which they first appear.
-fn once_each<T: Key + Copy>(items: [T], is_wanted: fn(T) -> Bool) -> List<T> {
-  claim every item: T { result.has(item) == (items.has(item) and is_wanted(item)) }
-
-  claim follows(result, items)
-
-  var kept = Set<T>()
-  for at, item in items {
-    invariant every other: T {
-      kept.has(other) == (items[..at].has(other) and is_wanted(other))
-    }
-
-    invariant follows(kept.keys(), items)
-
-    if is_wanted(item) { kept.add(item) }
-  }
-
-  kept.keys()
-}
-
-fn look_up<State: Key, Event: Key, Guard>(
-  index: RowIndex<State, Event, Guard>,
-  state: State,
-  event: Event,
-) -> [Row<State, Event, Guard>] {
-  by_event = index.get(state) else return []
-  rows = by_event.get(event) else return []
-  rows
-}
-
-spec fn indexed_events<State: Key, Event: Key + Copy, Guard>(
-  index: RowIndex<State, Event, Guard>,
-  state: State,
-) -> [Event] {
-  if index.get(state) is some(by_event) { by_event.keys() } else { [] }
-}
-
 // The claims above are written in terms of these definitions, which are never compiled. They read
 // only the rows and lists as they were given, and share nothing with the code that they judge.
 
@@ -120,32 +104,4 @@ pub spec fn events_of<State: Key + Copy, Event: Key + Copy, Guard: Copy>(
   last = rows.last() else return []
   earlier = events_of(rows[..rows.size - 1], state)
   if last.from == state and not earlier.has(last.event) { earlier + [last.event] } else { earlier }
-}
-
-pub spec fn without_repeats<T: Key + Copy>(items: [T]) -> [T] {
-  claim has_no_repeats(result)
-  claim every item: T { result.has(item) == items.has(item) }
-
-  last = items.last() else return []
-  earlier = without_repeats(items[..items.size - 1])
-  if earlier.has(last) { earlier } else { earlier + [last] }
-}
-
-pub spec fn has_no_repeats<T: Equal>(items: [T]) -> Bool {
-  every i in 0..items.size {
-    every j in 0..i { items[i] != items[j] }
-  }
-}
-
-// Both are in `order`, and `a` first appears before `b` does. So they differ.
-pub spec fn comes_before<T: Key + Copy>(a: T, b: T, order: [T]) -> Bool {
-  order.find(a) is some(i) and order.find(b) is some(j) and i < j
-}
-
-// The items are in the order in which they first appear in `order`, and none is repeated.
-pub spec fn follows<T: Key + Copy>(items: [T], order: [T]) -> Bool {
-  opaque
-  every j in 0..items.size {
-    every i in 0..j { comes_before(items[i], items[j], order) }
-  }
 }
