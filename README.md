@@ -221,6 +221,6 @@ test/misuse.sh checks that callers who try are refused.
 - That finding a route judges no guard after an event's winning row.
 - The printed messages, including a printed audit, repeated guard, route or survey.
 - Other types, such as tuples for states, records for events and floats or stored functions for guards, on a few examples.
-- Speed, and that machines share a table, on tables of up to a million rows or ignored events or so (test/large.stet, test/wide.stet, test/long_audit.stet, test/long_repeats.stet, test/long_search.stet and test/long_ignored.stet).
+- Speed, and that machines share a table, on tables of up to a million rows or ignored events or so (test/*_speed.stet).
 
 Generated tables are also compared with a plain version that reads every row. No rule relies on a check at run time.

@@ -1,12 +1,12 @@
-// Runs every call on a table of half a million rows, where reading every row for each event would
-// take far too long.
+// Sending, listing permitted events and auditing mustn't read every row for each event, and
+// machines must share their table. This one has half a million rows, so the first slip would take
+// far too long, and the second would run out of memory.
 import statetable { Machine, Row, Table }
+import ./checks { expect_right }
 
 const state_count = 1000
 const event_count = 1000
 const send_count = 1_000_001
-
-data WrongAnswer { call: Text }
 
 fn main() {
   // Even events move on to the next state, and every other one of those has a guard.
@@ -21,18 +21,13 @@ fn main() {
   table = Frozen.of(Table.new(rows))
   var machine = Machine.new(table, 0)
   for n in 0..send_count { machine.send(n * 2 % event_count, _ => true) }
-  if machine.state != 1 { fail WrongAnswer { call: "send" } }
+  expect_right("send", machine.state == 1)
 
   // These would need terabytes if each had its own copy of the table.
   machines = List.filled_by(100_000, n => Machine.new(table, n % state_count))
-  if machines.sum(each => each.permitted(_ => false).size) != 25_000_000 {
-    fail WrongAnswer { call: "permitted" }
-  }
+  expect_right("permitted", machines.sum(each => each.permitted(_ => false).size) == 25_000_000)
 
   audit = table.audit(List.filled_by(state_count, n => n), List.filled_by(event_count, n => n))
-  if audit.unhandled.size != 500_000 or audit.guarded_only.size != 250_000 {
-    fail WrongAnswer { call: "audit" }
-  }
-
-  if audit.unlisted != [] or audit.hidden != [] { fail WrongAnswer { call: "audit" } }
+  expect_right("pairs", audit.unhandled.size == 500_000 and audit.guarded_only.size == 250_000)
+  expect_right("reported rows", audit.unlisted == [] and audit.hidden == [])
 }

@@ -2,20 +2,12 @@
 // million rows or more, so reading them again or searching a list for each state would take
 // minutes.
 import statetable { RouteStep, Row, Survey, Table }
+import ./checks { expect_soon }
 
 const length = 500_000
 
 // Each call takes about a second or less.
 const time_limit = 10s
-
-data WrongAnswer { call: Text }
-data TooSlow { call: Text }
-
-fn expect_soon(call: Str, is_right: fn() -> Bool) {
-  start = Clock.monotonic()
-  if not is_right() { fail WrongAnswer { call } }
-  if Clock.monotonic() - start > time_limit { fail TooSlow { call } }
-}
 
 // Each state has two events that lead to the next one.
 fn search_chain(is_reversed: Bool) {
@@ -29,17 +21,18 @@ fn search_chain(is_reversed: Bool) {
   table = Table.new(rows)
   event = if is_reversed { "right" } else { "left" }
   steps = List.filled_by(length, n => RouteStep<Int, Text> { event, to: n + 1 })
-  expect_soon("route by {event}", () => table.route(0, [length], _ => true) == steps)
+  expect_soon("route by {event}", time_limit, () => table.route(0, [length], _ => true) == steps)
 
   states = List.filled_by(length + 1, n => n)
   clean = Survey<Int> { unreachable: [], stuck: [], depends_on_guards: [] }
-  expect_soon("survey by {event}", () => table.survey(states, [0], [length]) == clean)
+  expect_soon("survey by {event}", time_limit, () => table.survey(states, [0], [length]) == clean)
 
   // Long lists, of which none is reached.
   others = List.filled_by(length, n => -1 - n)
-  expect_soon("no route", () => table.route(0, others, _ => true) is none)
+  expect_soon("no route", time_limit, () => table.route(0, others, _ => true) is none)
   expect_soon(
     "all stuck",
+    time_limit,
     () => table.survey(others, states, others)
       == Survey { ..clean, unreachable: others, stuck: states },
   )
@@ -55,9 +48,9 @@ fn search_hub() {
 
   table = Table.new(rows)
   steps: List<RouteStep<Int, Text>> = [RouteStep { event: "go", to: 1 }]
-  expect_soon("route from a hub", () => table.route(0, [1], _ => false) == steps)
+  expect_soon("route from a hub", time_limit, () => table.route(0, [1], _ => false) == steps)
   clean = Survey<Int> { unreachable: [], stuck: [], depends_on_guards: [] }
-  expect_soon("survey of a hub", () => table.survey([], [0], [1]) == clean)
+  expect_soon("survey of a hub", time_limit, () => table.survey([], [0], [1]) == clean)
 }
 
 fn main() {

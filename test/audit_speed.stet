@@ -1,14 +1,12 @@
 // An audit's time grows only with the rows plus the pairs. Each table here has a million rows, so
 // searching the earlier rows or the given lists for each row would take minutes.
 import statetable { Audit, HiddenRow, Row, Table, UnlistedRow }
+import ./checks { expect_soon }
 
 const row_count = 1_000_000
 
 // Each audit takes under a second.
 const time_limit = 10s
-
-data WrongAudit { table: Text }
-data TooSlow { table: Text }
 
 fn expect_audit(
   name: Str,
@@ -18,13 +16,10 @@ fn expect_audit(
   expected: Audit<Text, Text>,
 ) {
   table = Table.new(rows)
-  start = Clock.monotonic()
-  audit = table.audit(states, events)
-  line_count = "{audit}".count("\n") + 1
-  if Clock.monotonic() - start > time_limit { fail TooSlow { table: name } }
-  if audit != expected or line_count != 1 + audit.unlisted.size + audit.hidden.size {
-    fail WrongAudit { table: name }
-  }
+  expect_soon(name, time_limit, () => {
+    audit = table.audit(states, events)
+    audit == expected and "{audit}".count("\n") == audit.unlisted.size + audit.hidden.size
+  })
 }
 
 // Every row is for one pair, and those before `fallback` have guards.

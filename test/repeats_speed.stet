@@ -1,14 +1,12 @@
 // The time to find repeated guards grows only with the rows. Each table here has a million rows for
 // one state and event, so comparing each guard with the earlier ones would take minutes.
 import statetable { RepeatedGuard, Row, Table }
+import ./checks { expect_soon }
 
 const row_count = 1_000_000
 
 // Each search takes under a second.
 const time_limit = 10s
-
-data WrongAnswer { guard_count: Int }
-data TooSlow { guard_count: Int }
 
 // The first `guard_count` rows have different guards, and the rest repeat those in turn.
 fn find_repeats(guard_count: Int) {
@@ -27,9 +25,7 @@ fn find_repeats(guard_count: Int) {
     repeats: n % guard_count,
   })
 
-  start = Clock.monotonic()
-  if table.repeated_guards() != expected { fail WrongAnswer { guard_count } }
-  if Clock.monotonic() - start > time_limit { fail TooSlow { guard_count } }
+  expect_soon("{guard_count} guards", time_limit, () => table.repeated_guards() == expected)
 }
 
 fn main() {
