@@ -27,12 +27,13 @@ pub fn Machine.new(
 // Takes an event, by the first row that passes. If it's refused or ignored, nothing changes.
 pub fn Machine.send(edit self, event: Event, passes: pure fn(Guard) -> Bool uses nothing)
     fails Refusal<State, Event, Guard> {
-  spec is_stray = is_ignored((old @table).rows, (old @table).ignored, old @state, event)
-
-  claim succeeds == (is_stray or can_take(@table.rows, old @state, event, passes))
-  claim if succeeds and not is_stray { leads_to(@table.rows, old @state, event, passes, @state) }
+  claim succeeds == @table.accepts(old @state, event, passes)
+  claim if succeeds { @table.goes_to(old @state, event, passes, @state) }
   claim if fails Refusal(refusal) { explains(refusal, @table.rows, @state, event, passes) }
-  claim if fails or is_stray { identical(self, old self) }
+  claim if fails or is_ignored(@table.rows, @table.ignored, old @state, event) {
+    identical(self, old self)
+  }
+
   claim identical(@table, old @table)
 
   @state = @table.next(@state, event, passes)
@@ -40,29 +41,14 @@ pub fn Machine.send(edit self, event: Event, passes: pure fn(Guard) -> Bool uses
 
 // Lists the events that `send` would accept now, in the same order as `Table.permitted`.
 pub fn Machine.permitted(self, passes: pure fn(Guard) -> Bool uses nothing) -> List<Event> {
-  claim every event: Event {
-    result.has(event)
-      == (is_ignored(@table.rows, @table.ignored, @state, event)
-        or can_take(@table.rows, @state, event, passes))
-  }
-
-  claim has_no_repeats(result)
-  claim result
-    == events_of(@table.rows, @state).filter(event => can_take(@table.rows, @state, event, passes))
-      + ignored_in(@table.rows, @table.ignored, @state)
+  claim @table.lists_permitted(result, @state, passes)
 
   @table.permitted(@state, passes)
 }
 
 // Lists the events that `send` would take by a row now, as `Table.permitted_by_rows` does.
 pub fn Machine.permitted_by_rows(self, passes: pure fn(Guard) -> Bool uses nothing) -> List<Event> {
-  claim every event: Event {
-    result.has(event) == can_take(@table.rows, @state, event, passes)
-  }
-
-  claim has_no_repeats(result)
-  claim result
-    == events_of(@table.rows, @state).filter(event => can_take(@table.rows, @state, event, passes))
+  claim @table.lists_permitted_by_rows(result, @state, passes)
 
   @table.permitted_by_rows(@state, passes)
 }

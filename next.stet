@@ -32,15 +32,12 @@ pub fn Table.next(
   event: Event,
   passes: pure fn(Guard) -> Bool uses nothing,
 ) -> State fails Refusal<State, Event, Guard> {
-  spec is_stray = is_ignored(@rows, @ignored, state, event)
-
-  claim succeeds == (is_stray or can_take(@rows, state, event, passes))
-  claim if succeeds {
-    if is_stray { result == state } else { leads_to(@rows, state, event, passes, result) }
-  }
+  claim succeeds == @accepts(state, event, passes)
+  claim if succeeds { @goes_to(state, event, passes, result) }
+  claim if fails Refusal(refusal) { explains(refusal, @rows, state, event, passes) }
 
   // It never makes up a move, or gets past a guard that failed.
-  claim if succeeds and not (is_stray and result == state) {
+  claim if succeeds and not (is_ignored(@rows, @ignored, state, event) and result == state) {
     any row in @rows {
       row.from == state
         and row.event == event
@@ -48,8 +45,6 @@ pub fn Table.next(
         and not (row.guard is some(guard) and not passes(guard))
     }
   }
-
-  claim if fails Refusal(refusal) { explains(refusal, @rows, state, event, passes) }
 
   rows = look_up(@index, state, event)
   if rows.is_empty() {
@@ -66,6 +61,26 @@ fn Row.is_open(self, passes: fn(Guard) -> Bool) -> Bool {
 }
 
 // The claims above are written in terms of these definitions, which read only the declared rows.
+
+// The event is ignored in this state, or has a row that passes.
+pub spec fn Table.accepts(self, state: State, event: Event, passes: fn(Guard) -> Bool) -> Bool {
+  is_ignored(@rows, @ignored, state, event) or can_take(@rows, state, event, passes)
+}
+
+// An ignored event stays in `state`, and any other goes where its first row that passes leads.
+pub spec fn Table.goes_to(
+  self,
+  state: State,
+  event: Event,
+  passes: fn(Guard) -> Bool,
+  to: State,
+) -> Bool {
+  if is_ignored(@rows, @ignored, state, event) {
+    to == state
+  } else {
+    leads_to(@rows, state, event, passes, to)
+  }
+}
 
 // The event is in the list, and the state has no row for it.
 pub spec fn is_ignored<State: Key + Copy, Event: Key + Copy, Guard: Copy>(

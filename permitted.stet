@@ -8,15 +8,7 @@ pub fn Table.permitted(
   state: State,
   passes: pure fn(Guard) -> Bool uses nothing,
 ) -> List<Event> {
-  claim every event: Event {
-    result.has(event)
-      == (is_ignored(@rows, @ignored, state, event) or can_take(@rows, state, event, passes))
-  }
-
-  claim has_no_repeats(result)
-  claim result
-    == events_of(@rows, state).filter(event => can_take(@rows, state, event, passes))
-      + ignored_in(@rows, @ignored, state)
+  claim @lists_permitted(result, state, passes)
 
   var events = @permitted_by_rows(state, passes)
   spec by_rows = events
@@ -43,9 +35,7 @@ pub fn Table.permitted_by_rows(
   state: State,
   passes: pure fn(Guard) -> Bool uses nothing,
 ) -> List<Event> {
-  claim every event: Event { result.has(event) == can_take(@rows, state, event, passes) }
-  claim has_no_repeats(result)
-  claim result == events_of(@rows, state).filter(event => can_take(@rows, state, event, passes))
+  claim @lists_permitted_by_rows(result, state, passes)
 
   by_event = @index.get(state) else return []
   var events = List<Event>()
@@ -67,6 +57,40 @@ pub fn Table.permitted_by_rows(
 }
 
 // The claims above are written in terms of these definitions, which read only the declared rows.
+
+// The events are exactly those that the state accepts, once each: first those that have a row that
+// passes, and then those that it ignores.
+pub spec fn Table.lists_permitted(
+  self,
+  events: [Event],
+  state: State,
+  passes: fn(Guard) -> Bool,
+) -> Bool {
+  is_exact = every event: Event { events.has(event) == @accepts(state, event, passes) }
+  is_exact
+    and has_no_repeats(events)
+    and events == passing_in(@rows, state, passes) + ignored_in(@rows, @ignored, state)
+}
+
+// The events are exactly those that have a row that passes, once each and in order.
+pub spec fn Table.lists_permitted_by_rows(
+  self,
+  events: [Event],
+  state: State,
+  passes: fn(Guard) -> Bool,
+) -> Bool {
+  is_exact = every event: Event { events.has(event) == can_take(@rows, state, event, passes) }
+  is_exact and has_no_repeats(events) and events == passing_in(@rows, state, passes)
+}
+
+// The events that have a row that passes, in the order in which the state's rows first name them.
+pub spec fn passing_in<State: Key + Copy, Event: Key + Copy, Guard: Copy>(
+  rows: [Row<State, Event, Guard>],
+  state: State,
+  passes: fn(Guard) -> Bool,
+) -> [Event] {
+  events_of(rows, state).filter(event => can_take(rows, state, event, passes))
+}
 
 // The events that are ignored in a state, once each, in the order in which the list first has them.
 pub spec fn ignored_in<State: Key + Copy, Event: Key + Copy, Guard: Copy>(
