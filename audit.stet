@@ -88,50 +88,56 @@ fn describe_name<Name: Shown>(name: Name) -> Text {
 // table, in its order, so the lists should be complete.
 pub fn Table.audit(self, states: [State], events: [Event]) -> Audit<State, Event> {
   claim result.covers(@rows, (state, event) => states.has(state) and events.has(event))
-  claim pairs_follow(result.unhandled, states, events)
-  claim pairs_follow(result.guarded_only, states, events)
+  claim pairs_follow(result.unhandled, without_repeats(states), without_repeats(events))
+  claim pairs_follow(result.guarded_only, without_repeats(states), without_repeats(events))
   claim lists_unlisted(result.unlisted, @rows, states, events)
   claim lists_hidden(result.hidden, @rows)
-  claim every event: Event {
-    result.unlisted_ignored.has(event) == (@ignored.has(event) and not events.has(event))
-  }
+  claim result.unlisted_ignored == without_repeats(@ignored).filter(event => not events.has(event))
 
-  claim follows(result.unlisted_ignored, @ignored)
-
-  listed_events = Set.of(events)
-  var audit = Audit<State, Event> {
-    unhandled: [],
-    guarded_only: [],
-    unlisted: unlisted_rows(@rows, states, events),
+  listed_states = once_each(states)
+  listed_events = once_each(events)
+  proof filter_same(
+    without_repeats(@ignored),
+    event => not listed_events.has(event),
+    event => not events.has(event),
+  )
+  Audit {
+    ..@audit_pairs(listed_states, listed_events),
+    unlisted: unlisted_rows(@rows, listed_states, listed_events),
     hidden: hidden_rows(@rows),
-    unlisted_ignored: once_each(@ignored, event => not listed_events.has(event)),
+    unlisted_ignored: @unlisted_ignored(listed_events),
   }
+}
 
-  distinct_states = Set.of(states).keys()
-  distinct_events = listed_events.keys()
-  proof set_keeps_order(states)
-  proof set_keeps_order(events)
-  for i, state in distinct_states {
-    invariant audit.covers(@rows, (s, e) => distinct_states[..i].has(s) and distinct_events.has(e))
-    invariant pairs_follow(audit.unhandled, states, events)
-    invariant pairs_follow(audit.guarded_only, states, events)
+// Fills in just an audit's two lists of pairs, which come from one pass.
+fn Table.audit_pairs(self, states: Set<State>, events: Set<Event>) -> Audit<State, Event> {
+  spec state_order = states.keys()
+  spec event_order = events.keys()
 
-    for j, event in distinct_events {
+  claim result.covers(@rows, (state, event) => states.has(state) and events.has(event))
+  claim pairs_follow(result.unhandled, state_order, event_order)
+  claim pairs_follow(result.guarded_only, state_order, event_order)
+
+  var audit = Audit<State, Event> { unhandled: [], guarded_only: [] }
+  for i in 0..states.size {
+    invariant audit.covers(@rows, (s, e) => state_order[..i].has(s) and event_order.has(e))
+    invariant pairs_follow(audit.unhandled, state_order, event_order)
+    invariant pairs_follow(audit.guarded_only, state_order, event_order)
+
+    state = states.key_at(i)
+    for j in 0..events.size {
       invariant audit.covers(
         @rows,
-        (s, e) => (distinct_states[..i].has(s) and distinct_events.has(e))
-          or (s == state and distinct_events[..j].has(e)),
+        (s, e) => (state_order[..i].has(s) and event_order.has(e))
+          or (s == state and event_order[..j].has(e)),
       )
 
-      invariant pairs_follow(audit.unhandled, states, events)
-      invariant pairs_follow(audit.guarded_only, states, events)
+      invariant pairs_follow(audit.unhandled, state_order, event_order)
+      invariant pairs_follow(audit.guarded_only, state_order, event_order)
 
-      proof next_pair_follows(
-        audit.unhandled, states, events, distinct_states, distinct_events, i, j,
-      )
-      proof next_pair_follows(
-        audit.guarded_only, states, events, distinct_states, distinct_events, i, j,
-      )
+      proof next_pair_follows(audit.unhandled, state_order, event_order, i, j)
+      proof next_pair_follows(audit.guarded_only, state_order, event_order, i, j)
+      event = events.key_at(j)
       rows = look_up(@index, state, event)
       if rows.is_empty() {
         audit.unhandled.push((state, event))
@@ -146,20 +152,18 @@ pub fn Table.audit(self, states: [State], events: [Event]) -> Audit<State, Event
 
 fn unlisted_rows<State: Key + Copy, Event: Key + Copy, Guard: Copy>(
   rows: [Row<State, Event, Guard>],
-  states: [State],
-  events: [Event],
+  states: Set<State>,
+  events: Set<Event>,
 ) -> List<UnlistedRow<State, Event>> {
-  claim lists_unlisted(result, rows, states, events)
+  claim lists_unlisted(result, rows, states.keys(), events.keys())
 
-  listed_states = Set.of(states)
-  listed_events = Set.of(events)
   var unlisted = List<UnlistedRow<State, Event>>()
   for position, row in rows {
-    invariant lists_unlisted(unlisted, rows[..position], states, events)
+    invariant lists_unlisted(unlisted, rows[..position], states.keys(), events.keys())
 
-    is_from_unlisted = not listed_states.has(row.from)
-    is_event_unlisted = not listed_events.has(row.event)
-    is_to_unlisted = not listed_states.has(row.to)
+    is_from_unlisted = not states.has(row.from)
+    is_event_unlisted = not events.has(row.event)
+    is_to_unlisted = not states.has(row.to)
     if is_from_unlisted or is_event_unlisted or is_to_unlisted {
       unlisted.push(UnlistedRow {
         position,
@@ -198,6 +202,17 @@ fn hidden_rows<State: Key + Copy, Event: Key + Copy, Guard: Copy>(
   }
 
   hidden
+}
+
+fn Table.unlisted_ignored(self, events: Set<Event>) -> List<Event> {
+  claim result == without_repeats(@ignored).filter(event => not events.has(event))
+
+  var unlisted = List<Event>()
+  for event in @ignored_set {
+    if not events.has(event) { unlisted.push(event) }
+  }
+
+  unlisted
 }
 
 // The claims above are written in terms of these definitions, which read only the declared rows.

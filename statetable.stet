@@ -11,7 +11,7 @@
 pub module
 
 part audit, machine, next, order, permitted, repeats, route, survey
-part proofs/audit, proofs/order, proofs/permitted, proofs/route, proofs/survey
+part proofs/audit, proofs/permitted, proofs/route, proofs/statetable, proofs/survey
 
 must not panic
 
@@ -71,11 +71,11 @@ pub fn Table.new(
 
     invariant every state: State { indexed_events(index, state) == events_of(rows[..at], state) }
 
+    proof row_adds_its_event(rows[..at + 1])
     index.get_or_insert(row.from, Map()).get_or_insert(row.event, []).push(row)
   }
 
-  proof set_drops_repeats(ignored)
-  Table { rows, ignored, index, ignored_set: Set.of(ignored) }
+  Table { rows, ignored, index, ignored_set: once_each(ignored) }
 }
 
 // The claims above are written in terms of these definitions, which are never compiled. They read
@@ -101,7 +101,5 @@ pub spec fn events_of<State: Key + Copy, Event: Key + Copy, Guard: Copy>(
 
   claim every event in result { rows_for(rows, state, event).size > 0 }
 
-  last = rows.last() else return []
-  earlier = events_of(rows[..rows.size - 1], state)
-  if last.from == state and not earlier.has(last.event) { earlier + [last.event] } else { earlier }
+  without_repeats(rows.filter(row => row.from == state).map(row => row.event))
 }

@@ -43,8 +43,10 @@ pub fn Table.survey(self, states: [State], starts: [State], finals: [State]) -> 
         and not is_safe(state, possible, finals))
   }
 
-  claim follows(result.unreachable, states)
-  claim follows(result.stuck, order) and follows(result.depends_on_guards, order)
+  claim result.unreachable == without_repeats(states.filter(state => result.unreachable.has(state)))
+  claim result.stuck == without_repeats(order.filter(state => result.stuck.has(state)))
+  claim result.depends_on_guards
+    == without_repeats(order.filter(state => result.depends_on_guards.has(state)))
   claim terminates
 
   rows = possible_rows(@rows)
@@ -54,14 +56,28 @@ pub fn Table.survey(self, states: [State], starts: [State], finals: [State]) -> 
 
   candidates = states + starts + rows.map(row => row.to)
   proof reached_is_named(rows, starts)
+  prove candidates == order
   Survey {
-    unreachable: once_each(states, state => not reached.has(state)),
-    stuck: once_each(candidates, state => reached.has(state) and not can_finish.has(state)),
-    depends_on_guards: once_each(
+    unreachable: pick(states, state => not reached.has(state)),
+    stuck: pick(candidates, state => reached.has(state) and not can_finish.has(state)),
+    depends_on_guards: pick(
       candidates,
       state => reached.has(state) and can_finish.has(state) and not safe.has(state),
     ),
   }
+}
+
+// Makes one of a survey's lists. It filters first, since most states are usually in none of them.
+fn pick<State: Key + Copy>(states: [State], is_wanted: fn(State) -> Bool) -> List<State> {
+  claim every state: State {
+    result.has(state) == (states.has(state) and is_wanted(state))
+  }
+
+  claim result == without_repeats(states.filter(state => result.has(state)))
+
+  picked = once_each(states.filter(is_wanted)).into_list()
+  proof filter_same(states, is_wanted, state => picked.has(state))
+  picked
 }
 
 fn possible_rows<State: Key + Copy, Event: Key + Copy, Guard: Copy>(

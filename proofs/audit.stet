@@ -6,18 +6,15 @@ proof fn next_pair_follows<State: Key + Copy, Event: Key + Copy>(
   pairs: [(State, Event)],
   states: [State],
   events: [Event],
-  distinct_states: [State],
-  distinct_events: [Event],
   i: Int,
   j: Int,
 ) {
-  require 0 <= i < distinct_states.size, 0 <= j < distinct_events.size
-  require follows(distinct_states, states), follows(distinct_events, events)
+  require 0 <= i < states.size, 0 <= j < events.size
+  require has_no_repeats(states), has_no_repeats(events)
   require pairs_follow(pairs, states, events)
   require every pair in pairs {
-    distinct_states[..i].has(pair.0)
-      or (pair.0 == distinct_states[i] and distinct_events[..j].has(pair.1))
+    states[..i].has(pair.0) or (pair.0 == states[i] and events[..j].has(pair.1))
   }
 
-  claim pairs_follow(pairs + [(distinct_states[i], distinct_events[j])], states, events)
+  claim pairs_follow(pairs + [(states[i], events[j])], states, events)
 }

@@ -1,4 +1,4 @@
-// Lemmas for the claims about permitted events.
+// Why no permitted event is listed twice.
 part of statetable
 
 // An event that has a row isn't ignored, so the two parts of a list of permitted events share none.
@@ -14,15 +14,5 @@ proof fn ignored_adds_no_repeats<State: Key + Copy, Event: Key + Copy, Guard: Co
   claim has_no_repeats(by_rows + ignored_in(rows, ignored, state))
   claim every event: Event {
     ignored_in(rows, ignored, state).has(event) == is_ignored(rows, ignored, state, event)
-  }
-}
-
-// Table's claim is about lookups. This says the same of the entries that a loop visits.
-internal proof fn entries_match_rows<State: Key + Copy + Owned, Event: Key + Copy + Owned, Guard: Copy + Owned>(
-  table: Table<State, Event, Guard>,
-  state: State,
-) {
-  claim if table.index.get(state) is some(by_event) {
-    every event, rows in by_event { identical(rows[..], rows_for(table.rows, state, event)) }
   }
 }
