@@ -52,7 +52,7 @@ pub fn Table.survey(self, states: [State], starts: [State], finals: [State]) -> 
   rows = possible_rows(@rows)
   reached = reached_states(rows, starts)
   can_finish = finishing_states(rows, finals)
-  safe = safe_states(rows, finals)
+  safe = @safe_states(rows, finals)
 
   candidates = states + starts + rows.map(row => row.to)
   proof reached_is_named(rows, starts)
@@ -80,18 +80,23 @@ fn pick<State: Key + Copy>(states: [State], is_wanted: fn(State) -> Bool) -> Lis
   picked
 }
 
+// The rows that aren't hidden, in the table's order.
 fn possible_rows<State: Key + Copy, Event: Key + Copy, Guard: Copy>(
   rows: [Row<State, Event, Guard>],
 ) -> List<Row<State, Event, Guard>> {
   claim identical(result[..], not_hidden(rows))
 
-  hidden = Set.of(hidden_rows(rows).map(row => row.position))
+  var has_fallback = Set<(State, Event)>()
   var possible = List<Row<State, Event, Guard>>()
-  for position, row in rows {
-    // The audit's hidden rows are the ones that `not_hidden` leaves out.
-    prove hidden.has(position)
-      == (find_unguarded(rows, row.from, row.event) is some(first) and first < position)
-    if not hidden.has(position) { possible.push(row) }
+  for at, row in rows {
+    invariant identical(possible[..], not_hidden(rows[..at]))
+    invariant every state: State, event: Event {
+      has_fallback.has((state, event)) == (find_unguarded(rows[..at], state, event) is not none)
+    }
+
+    pair = (row.from, row.event)
+    is_hidden = if row.guard is none { not has_fallback.add(pair) } else { has_fallback.has(pair) }
+    if not is_hidden { possible.push(row) }
   }
 
   possible
@@ -120,13 +125,11 @@ fn finishing_states<State: Key + Copy, Event: Key + Copy, Guard: Copy>(
 }
 
 // An event that has a row with no guard is always accepted, but any of its possible rows may win.
-fn safe_states<State: Key + Copy + Owned, Event: Key + Copy + Owned, Guard: Copy + Owned>(
-  rows: [Row<State, Event, Guard>],
-  finals: [State],
-) -> Set<State> {
+fn Table.safe_states(self, rows: [Row<State, Event, Guard>], finals: [State]) -> Set<State> {
+  proved require identical(rows, not_hidden(@rows))
+
   claim every state: State { result.has(state) == is_safe(state, rows, finals) }
 
-  table = Table.new(rows)
   var rules = List<Rule<State>>()
   for at, row in rows {
     invariant every group: SpecSet<State> {
@@ -136,16 +139,22 @@ fn safe_states<State: Key + Copy + Owned, Event: Key + Copy + Owned, Guard: Copy
     }
 
     if row.guard is none {
-      rule = Rule {
-        needs: look_up(table.index, row.from, row.event).map(each => each.to),
-        gives: row.from,
-      }
-
-      rules.push(rule)
+      rivals = @possible_rows_for(row.from, row.event)
+      rules.push(Rule { needs: rivals.map(rival => rival.to), gives: row.from })
     }
   }
 
   spread(finals, rules)
+}
+
+// The index has hidden rows too, but those are just the ones after the first with no guard.
+fn Table.possible_rows_for(self, state: State, event: Event) -> [Row<State, Event, Guard>] {
+  claim identical(result, rows_for(not_hidden(@rows), state, event))
+
+  proof possible_rows_come_first(@rows, state, event)
+  rows = look_up(@index, state, event)
+  fallback = rows.find_where(row => row.guard is none) else return rows
+  rows[..fallback + 1]
 }
 
 // Once all of the states in `needs` have been found, so is `gives`.

@@ -26,7 +26,7 @@ proof fn reached_is_named<State: Key + Copy, Event: Key + Copy, Guard: Copy>(
   prove has_all(group, starts) and has_successors(group, rows)
 }
 
-// A pair's possible rows are all of its rows, or a start of them that has a row with no guard.
+// A pair's possible rows are all of its rows, or those up to the first that has no guard.
 proof fn possible_rows_come_first<State: Key + Copy, Event: Key + Copy, Guard: Copy>(
   rows: [Row<State, Event, Guard>],
   state: State,
@@ -41,6 +41,8 @@ proof fn possible_rows_come_first<State: Key + Copy, Event: Key + Copy, Guard: C
   } else {
     any row in possible { row.guard is none }
   }
+
+  claim every at in 0..possible.size - 1 { possible[at].guard is not none }
 
   if rows.size > 0 {
     possible_rows_come_first(rows[..rows.size - 1], state, event)
