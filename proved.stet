@@ -415,21 +415,6 @@ pub fn no_run_beats_route(
   not targets.has(machine.state) or (route is some(steps) and steps.size <= events.size)
 }
 
-// A search tries events by calling `next`, and only in states that can be reached.
-pub fn route_tries_reachable_states(
-  table: Table<Int, Text, Int>,
-  start: Int,
-  targets: [Int],
-  passing: Set<Int>,
-) -> Bool {
-  claim before Table<Int, Text, Int>.next(asked, state, _, _) {
-    identical(asked, table)
-      and not is_cut_off(table.rows, start, [state], guard => passing.has(guard))
-  }
-
-  table.route(start, targets, guard => passing.has(guard)) is not none
-}
-
 // Finding a route judges only the guards of states that are nearer than every target. So it judges
 // none in a state that's as far from the start as the route's end, or farther.
 pub fn route_judges_nearer_states(

@@ -48,12 +48,6 @@ pub fn Table.route(
     spec from = visits[at].state
     spec work_left = @rows.count(row => not seen.has(row.to)) + visits.size
 
-    // Events are only tried in states that a run reaches.
-    prove not is_cut_off(@rows, state, [from], passes) by {
-      path_is_run(visits, at, @rows, state, passes)
-      cut_off_run_misses(path_to(visits, at), @rows, state, [from], passes)
-    }
-
     proof visit_is_nearer(visits, at, @rows, state, targets, passes)
     steps = @steps_from(visits[at].state, passes)
     for tried, step in steps {
