@@ -32,37 +32,24 @@ pub fn Table.route(
   var seen = Set.of([state])
   var at: Size = 0
   while at < visits.size {
-    // Each visit was seen by its best route.
-    invariant at <= visits.size and is_search(visits, @rows, state, passes)
+    // The proof that this ends depends on how `is_under_way` words "no target has been seen".
+    invariant is_under_way(visits, at, seen, @rows, state, targets, passes)
+    decreases unseen_count(@rows, seen) + visits.size - at
 
-    // No target has been seen, since the search ends at the first one.
-    invariant every target in targets { not seen.has(target) }
-
-    // The states that have been seen are those that have a visit.
-    invariant every other: State { seen.has(other) == has_visit(visits, other) }
-
-    // Every step from one before `at` leads to a state that has been seen.
-    invariant is_expanded(visits, at, @rows, passes)
-    decreases @rows.count(row => not seen.has(row.to)) + visits.size - at
-
-    spec from = visits[at].state
-    spec work_left = @rows.count(row => not seen.has(row.to)) + visits.size
-
+    spec work_left = unseen_count(@rows, seen) + visits.size
     proof visit_is_nearer(visits, at, @rows, state, targets, passes)
+
     steps = @steps_from(visits[at].state, passes)
     for tried, step in steps {
-      invariant every other: State { seen.has(other) == has_visit(visits, other) }
-      invariant @rows.count(row => not seen.has(row.to)) + visits.size <= work_left
+      invariant is_under_way(visits, at, seen, @rows, state, targets, passes)
+      invariant unseen_count(@rows, seen) + visits.size <= work_left
 
-      prove steps.has(step) and is_step(step, @rows, from, passes)
-      prove any row in @rows { row.to == step.to }
-      if seen.add(step.to) {
-        proof visit_extends_search(visits, at, steps, tried, @rows, state, passes)
-        visits.push(Visit { state: step.to, arrival: Arrival { from: at, event: step.event } })
-        if wanted.has(step.to) {
-          proof path_is_best(visits, visits.size - 1, @rows, state, targets, passes)
-          return retrace(visits, visits.size - 1)
-        }
+      proof step_can_be_visited(visits, at, steps, tried, @rows, state, passes)
+      if not seen.add(step.to) { continue }
+      visits.push(Visit { state: step.to, arrival: Arrival { from: at, event: step.event } })
+      if wanted.has(step.to) {
+        proof path_is_best(visits, visits.size - 1, @rows, state, targets, passes)
+        return retrace(visits, visits.size - 1)
       }
     }
 
@@ -92,7 +79,10 @@ data Visit<State, Event> { state: State, arrival: Arrival<Event>? }
 // `from` is the position of the earlier visit, whose state `event` leads on from.
 data Arrival<Event> { from: Size, event: Event }
 
-// Lists each permitted event that has a row, in order, with the state that it leads to.
+// Lists each permitted event that has a row, in order, with the state that it leads to. It asks
+// `next`, so that a step goes just where sending its event would, and a refusal only means that the
+// event isn't a step. Starting from `permitted_by_rows` would judge the guards twice, since that
+// doesn't say where an event leads.
 fn Table.steps_from(
   self,
   state: State,

@@ -84,6 +84,42 @@ spec fn is_search<State: Key + Copy, Event: Key + Copy, Guard: Copy>(
     and every at in 1..visits.size { is_next_visit(visits[at], visits[..at], rows, passes) }
 }
 
+spec fn has_seen_visits<State: Key + Copy, Event: Key + Copy>(
+  seen: Set<State>,
+  visits: [Visit<State, Event>],
+) -> Bool {
+  every state: State { seen.has(state) == has_visit(visits, state) }
+}
+
+// What holds each time that a search comes to the visit at `at`.
+spec fn is_under_way<State: Key + Copy, Event: Key + Copy, Guard: Copy>(
+  visits: [Visit<State, Event>],
+  at: Int,
+  seen: Set<State>,
+  rows: [Row<State, Event, Guard>],
+  start: State,
+  targets: [State],
+  passes: fn(Guard) -> Bool,
+) -> Bool {
+  // Take care in rewording this. The proof that the search ends has been sensitive to it, and with
+  // an equivalent wording it passed only with --thorough.
+  has_seen_no_target = every target in targets { not seen.has(target) }
+
+  at <= visits.size
+    and is_search(visits, rows, start, passes)
+    and has_seen_no_target
+    and has_seen_visits(seen, visits)
+    and is_expanded(visits, at, rows, passes)
+}
+
+// Each new visit lowers this, which is why a search ends.
+spec fn unseen_count<State: Key + Copy, Event: Key + Copy, Guard: Copy>(
+  rows: [Row<State, Event, Guard>],
+  seen: Set<State>,
+) -> Int {
+  rows.count(row => not seen.has(row.to))
+}
+
 // The steps by which the search arrived at a visit.
 spec fn path_to<State: Copy, Event: Copy>(
   visits: [Visit<State, Event>],
@@ -128,7 +164,8 @@ proof fn next_event_is_listed<State: Key + Copy, Event: Key + Copy, Guard: Copy>
   prove every step in steps { comes_before(step.event, event, events) }
 }
 
-proof fn visit_extends_search<State: Key + Copy, Event: Key + Copy, Guard: Copy>(
+// The next step follows a row, and a visit to its state would keep the search in order.
+proof fn step_can_be_visited<State: Key + Copy, Event: Key + Copy, Guard: Copy>(
   visits: [Visit<State, Event>],
   at: Size,
   steps: [RouteStep<State, Event>],
@@ -147,10 +184,11 @@ proof fn visit_extends_search<State: Key + Copy, Event: Key + Copy, Guard: Copy>
     arrival: some(Arrival { from: at, event: steps[tried].event }),
   }
 
+  claim any row in rows { row.to == steps[tried].to }
   claim is_search(visits + [visit], rows, start, passes)
   claim is_expanded(visits + [visit], at, rows, passes)
 
-  prove steps.has(steps[tried])
+  prove steps.has(steps[tried]) and is_step(steps[tried], rows, visits[at].state, passes)
   prove is_next_visit(visit, visits, rows, passes)
 }
 
