@@ -305,12 +305,20 @@ pub fn ignored_event_does_nothing(
   machine.send(event, guard => judge(guard, passing))
 }
 
+// Sending some event in this state would judge the guard.
+spec fn is_judged_by_some_event(
+  guard: Int,
+  rows: [Row<Int, Text, Int>],
+  state: Int,
+  passing: Set<Int>,
+) -> Bool {
+  any event: Text { is_in_turn(guard, rows_for(rows, state, event), passing) }
+}
+
 // Listing events judges only guards that sending some event would.
 pub fn permitted_judges_in_turn(machine: Machine<Int, Text, Int>, passing: Set<Int>) -> List<Text> {
   claim before judge(guard, _) {
-    any event: Text {
-      is_in_turn(guard, rows_for(machine.table.rows, machine.state, event), passing)
-    }
+    is_judged_by_some_event(guard, machine.table.rows, machine.state, passing)
   }
 
   proof entries_match_rows(machine.table, machine.state)
@@ -322,11 +330,7 @@ pub fn table_permitted_judges_in_turn(
   state: Int,
   passing: Set<Int>,
 ) -> List<Text> {
-  claim before judge(guard, _) {
-    any event: Text {
-      is_in_turn(guard, rows_for(table.rows, state, event), passing)
-    }
-  }
+  claim before judge(guard, _) { is_judged_by_some_event(guard, table.rows, state, passing) }
 
   table.permitted(state, guard => judge(guard, passing))
 }
@@ -337,9 +341,7 @@ pub fn permitted_by_rows_judges_in_turn(
   passing: Set<Int>,
 ) -> List<Text> {
   claim before judge(guard, _) {
-    any event: Text {
-      is_in_turn(guard, rows_for(machine.table.rows, machine.state, event), passing)
-    }
+    is_judged_by_some_event(guard, machine.table.rows, machine.state, passing)
   }
 
   proof entries_match_rows(machine.table, machine.state)
@@ -351,11 +353,7 @@ pub fn table_permitted_by_rows_judges_in_turn(
   state: Int,
   passing: Set<Int>,
 ) -> List<Text> {
-  claim before judge(guard, _) {
-    any event: Text {
-      is_in_turn(guard, rows_for(table.rows, state, event), passing)
-    }
-  }
+  claim before judge(guard, _) { is_judged_by_some_event(guard, table.rows, state, passing) }
 
   proof entries_match_rows(table, state)
   table.permitted_by_rows(state, guard => judge(guard, passing))
