@@ -413,6 +413,19 @@ pub fn no_run_beats_route(
   not targets.has(machine.state) or (route is some(steps) and steps.size <= events.size)
 }
 
+// The guard is on a row whose state can be reached, in fewer steps than any target.
+spec fn is_of_nearer_state(
+  guard: Int,
+  rows: [Row<Int, Text, Int>],
+  start: Int,
+  targets: [Int],
+  passing: Set<Int>,
+) -> Bool {
+  any row in rows {
+    row.guard == guard and is_nearer(row.from, rows, start, targets, g => passing.has(g))
+  }
+}
+
 // Finding a route judges only the guards of states that are nearer than every target. So it judges
 // none in a state that's as far from the start as the route's end, or farther.
 pub fn route_judges_nearer_states(
@@ -422,12 +435,22 @@ pub fn route_judges_nearer_states(
   passing: Set<Int>,
 ) -> Bool {
   claim before judge(guard, _) {
-    any row in table.rows {
-      row.guard == guard and is_nearer(row.from, table.rows, start, targets, g => passing.has(g))
-    }
+    is_of_nearer_state(guard, table.rows, start, targets, passing)
   }
 
   table.route(start, targets, guard => judge(guard, passing)) is not none
+}
+
+pub fn machine_route_judges_nearer_states(
+  machine: Machine<Int, Text, Int>,
+  targets: [Int],
+  passing: Set<Int>,
+) -> Bool {
+  claim before judge(guard, _) {
+    is_of_nearer_state(guard, machine.table.rows, machine.state, targets, passing)
+  }
+
+  machine.route(targets, guard => judge(guard, passing)) is not none
 }
 
 // Whatever the events and contexts, a machine that begins in a starting state never enters an

@@ -69,6 +69,7 @@ pub fn Machine.route(
 ) -> List<RouteStep<State, Event>>? {
   claim if result is some(steps) { is_best_route(steps, @table.rows, @state, targets, passes) }
   claim if result is none { is_cut_off(@table.rows, @state, targets, passes) }
+  claim terminates
 
   @table.route(@state, targets, passes)
 }
