@@ -6,7 +6,7 @@
 //
 // This file has the table and its index, and each of the parts below has one subject. A part ends
 // with the spec functions that its claims use, and has its tests beside it and its lemmas in
-// proofs/. Rules about several calls are in proved.stet.
+// proofs/. Rules about several calls are in proved.stet and laws/.
 
 pub module
 
