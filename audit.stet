@@ -147,6 +147,8 @@ fn Table.audit_pairs(self, states: Set<State>, events: Set<Event>) -> Audit<Stat
     }
   }
 
+  prove every state: State { state_order[..states.size].has(state) == states.has(state) }
+  prove every event: Event { event_order.has(event) == events.has(event) }
   audit
 }
 

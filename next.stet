@@ -47,6 +47,7 @@ pub fn Table.next(
   }
 
   rows = look_up(@index, state, event)
+  prove can_take(@rows, state, event, passes) == rows.any(row => not row.is_blocked(passes))
   if rows.is_empty() {
     if @ignored_set.has(event) { return state }
     fail Refusal { state, event, reason: :no_row }

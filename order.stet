@@ -5,6 +5,7 @@ part of statetable
 // but the claim follows from this loop, where `Set.of` would need lemmas.
 fn once_each<T: Key + Copy>(items: [T]) -> Set<T> {
   claim result.keys() == without_repeats(items)
+  claim every item: T { result.has(item) == items.has(item) }
 
   var distinct = Set<T>()
   distinct.reserve(items.size)

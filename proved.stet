@@ -7,12 +7,13 @@
 // Each file in laws/ has one subject's rules, and then its helpers. This one has what they share.
 import ./statetable {
   Machine, Refusal, RouteStep, Row, Table, can_take, cut_off_run_misses, entries_match_rows,
-  events_of, ignored_in, is_cut_off, is_ignored, is_nearer, is_reached, is_run, is_step, leads_to,
-  leads_to_final, not_hidden, rows_for, safe_is_not_cut_off, state_after, winning_row_is_possible,
-  without_repeats,
+  events_of, find_unguarded, possible_rows_come_first, row_adds_its_event, ignored_in, is_cut_off,
+  is_ignored, is_nearer, is_reached, is_run, is_step, leads_to, leads_to_final, not_hidden,
+  rows_for, safe_is_not_cut_off, state_after, winning_row_is_possible, without_repeats,
 }
 
-part laws/audit, laws/next, laws/permitted, laws/route, laws/survey, proofs/hidden_rows
+part laws/audit, laws/next, laws/permitted, laws/route, laws/survey
+part proofs/hidden_rows, proofs/route_guards
 
 // The proofs in laws/ assume that a table's index matches its rows, so that's proved for their
 // types.

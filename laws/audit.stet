@@ -113,14 +113,14 @@ fn without_hidden_rows(
   hidden = table.audit(states, events).hidden
   var kept = List<Row<Int, Text, Int>>()
   for at, row in table.rows {
-    invariant every state: Int, event: Text {
-      agree_up_to_fallback(rows_for(kept, state, event), rows_for(table.rows[..at], state, event))
-    }
+    invariant kept == not_hidden(table.rows[..at])
 
-    invariant every state: Int { events_of(kept, state) == events_of(table.rows[..at], state) }
-
+    prove hidden.any(entry => entry.position == at)
+      == (find_unguarded(table.rows[..at], row.from, row.event) is not none)
     if not hidden.any(entry => entry.position == at) { kept.push(row) }
   }
 
+  proof possible_rows_agree(table.rows)
+  proof possible_rows_name_same_events(table.rows)
   Table.new(kept, table.ignored)
 }

@@ -67,6 +67,7 @@ pub fn route_judges_nearer_states(
     is_of_nearer_state(guard, table.rows, start, targets, passing)
   }
 
+  proof nearer_rows_are_in_table(table.rows, start, targets, passing)
   table.route(start, targets, guard => judge(guard, passing)) is not none
 }
 
@@ -79,6 +80,7 @@ pub fn machine_route_judges_nearer_states(
     is_of_nearer_state(guard, machine.table.rows, machine.state, targets, passing)
   }
 
+  proof nearer_rows_are_in_table(machine.table.rows, machine.state, targets, passing)
   machine.route(targets, guard => judge(guard, passing)) is not none
 }
 
@@ -90,6 +92,7 @@ spec fn is_of_nearer_state(
   targets: [Int],
   passing: Set<Int>,
 ) -> Bool {
+  opaque
   any row in rows {
     row.guard == guard and is_nearer(row.from, rows, start, targets, g => passing.has(g))
   }

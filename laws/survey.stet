@@ -53,7 +53,10 @@ pub fn unreported_state_has_route(
     invariant is_reached(machine.state, not_hidden(rows), starts)
 
     proof winning_row_is_possible(rows, machine.state, event, guard => passing.has(guard))
+    spec from = machine.state
     machine.send(event, guard => passing.has(guard)) catch _ {}
+    prove machine.state == from
+      or leads_to(rows, from, event, guard => passing.has(guard), machine.state)
   }
 
   proof safe_is_not_cut_off(rows, machine.state, finals, guard => context.has(guard))

@@ -6,6 +6,25 @@ spec fn agree_up_to_fallback(kept: [Row<Int, Text, Int>], all: [Row<Int, Text, I
   kept.is_prefix_of(all) and (kept.size == all.size or any row in kept { row.guard is none })
 }
 
+proof fn possible_rows_agree(rows: [Row<Int, Text, Int>]) {
+  claim every state: Int, event: Text {
+    agree_up_to_fallback(rows_for(not_hidden(rows), state, event), rows_for(rows, state, event))
+  } by {
+    possible_rows_come_first(rows, state, event)
+  }
+}
+
+// A hidden row is never the first to name its event.
+proof fn possible_rows_name_same_events(rows: [Row<Int, Text, Int>]) {
+  claim every state: Int { events_of(not_hidden(rows), state) == events_of(rows, state) }
+
+  last = rows.last() else return
+  earlier = rows[..rows.size - 1]
+  possible_rows_name_same_events(earlier)
+  row_adds_its_event(rows)
+  row_adds_its_event(not_hidden(earlier) + [last])
+}
+
 // Rows that agree up to each fallback let the same events through.
 proof fn same_events_pass(
   kept: [Row<Int, Text, Int>],

@@ -1,7 +1,7 @@
 // Why a table's index matches its rows.
 part of statetable
 
-proof fn row_adds_its_event<State: Key + Copy, Event: Key + Copy, Guard: Copy>(
+internal proof fn row_adds_its_event<State: Key + Copy, Event: Key + Copy, Guard: Copy>(
   rows: [Row<State, Event, Guard>],
 ) {
   require rows.size > 0

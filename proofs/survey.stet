@@ -27,7 +27,7 @@ proof fn reached_is_named<State: Key + Copy, Event: Key + Copy, Guard: Copy>(
 }
 
 // A pair's possible rows are all of its rows, or those up to the first that has no guard.
-proof fn possible_rows_come_first<State: Key + Copy, Event: Key + Copy, Guard: Copy>(
+internal proof fn possible_rows_come_first<State: Key + Copy, Event: Key + Copy, Guard: Copy>(
   rows: [Row<State, Event, Guard>],
   state: State,
   event: Event,
