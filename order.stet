@@ -1,21 +1,29 @@
 // Lists items once each, in the order in which they first appear.
 part of statetable
 
-// A Set keeps its order, so this serves both as a list and for lookups. It does what `Set.of` does,
-// but the claim follows from this loop, where `Set.of` would need lemmas.
+// A Set keeps its order, so this serves both as a list and for lookups.
 fn once_each<T: Key + Copy>(items: [T]) -> Set<T> {
   claim result.keys() == without_repeats(items)
   claim every item: T { result.has(item) == items.has(item) }
 
-  var distinct = Set<T>()
-  distinct.reserve(items.size)
-  for at, item in items {
-    invariant distinct.keys() == without_repeats(items[..at])
+  proof filter_all(items, _ => true)
+  once_each_where(items, _ => true, room: items.size)
+}
 
-    distinct.add(item)
+// The same for just the wanted items, with room made for that many at first. `Set.of` on a filtered
+// list would copy them twice, and would need lemmas for this claim.
+fn once_each_where<T: Key + Copy>(items: [T], is_wanted: fn(T) -> Bool, room: Size = 0) -> Set<T> {
+  claim result.keys() == without_repeats(items.filter(is_wanted))
+
+  var kept = Set<T>()
+  kept.reserve(room)
+  for at, item in items {
+    invariant kept.keys() == without_repeats(items[..at].filter(is_wanted))
+
+    if is_wanted(item) { kept.add(item) }
   }
 
-  distinct
+  kept
 }
 
 // The claims say "once each, in order of first appearance" by `without_repeats`. The definitions

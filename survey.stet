@@ -67,7 +67,7 @@ pub fn Table.survey(self, states: [State], starts: [State], finals: [State]) -> 
   }
 }
 
-// Makes one of a survey's lists. It filters first, since most states are usually in none of them.
+// Makes one of a survey's lists.
 fn pick<State: Key + Copy>(states: [State], is_wanted: fn(State) -> Bool) -> List<State> {
   claim every state: State {
     result.has(state) == (states.has(state) and is_wanted(state))
@@ -75,7 +75,7 @@ fn pick<State: Key + Copy>(states: [State], is_wanted: fn(State) -> Bool) -> Lis
 
   claim result == without_repeats(states.filter(state => result.has(state)))
 
-  picked = once_each(states.filter(is_wanted)).into_list()
+  picked = once_each_where(states, is_wanted).into_list()
   proof filter_same(states, is_wanted, state => picked.has(state))
   picked
 }
