@@ -6,24 +6,25 @@ fn once_each<T: Key + Copy>(items: [T]) -> Set<T> {
   claim result.keys() == without_repeats(items)
   claim every item: T { result.has(item) == items.has(item) }
 
-  proof filter_all(items, _ => true)
-  once_each_where(items, _ => true, room: items.size)
+  Set.of(items)
 }
 
-// The same for just the wanted items, with room made for that many at first. `Set.of` on a filtered
-// list would copy them twice, and would need lemmas for this claim.
-fn once_each_where<T: Key + Copy>(items: [T], is_wanted: fn(T) -> Bool, room: Size = 0) -> Set<T> {
-  claim result.keys() == without_repeats(items.filter(is_wanted))
+// Lists just the wanted items in the same way. Neither function calls the other, since that's
+// slower: filtering first copies every repeat, and `Set.of` beats this loop when all are wanted.
+fn once_each_where<T: Key + Copy>(items: [T], is_wanted: fn(T) -> Bool) -> List<T> {
+  claim every item: T { result.has(item) == (items.has(item) and is_wanted(item)) }
+  claim result == without_repeats(items.filter(item => result.has(item)))
 
   var kept = Set<T>()
-  kept.reserve(room)
   for at, item in items {
     invariant kept.keys() == without_repeats(items[..at].filter(is_wanted))
 
     if is_wanted(item) { kept.add(item) }
   }
 
-  kept
+  wanted = kept.into_list()
+  proof filter_same(items, is_wanted, item => wanted.has(item))
+  wanted
 }
 
 // The claims say "once each, in order of first appearance" by `without_repeats`. The definitions

@@ -58,26 +58,13 @@ pub fn Table.survey(self, states: [State], starts: [State], finals: [State]) -> 
   proof reached_is_named(rows, starts)
   prove candidates == order
   Survey {
-    unreachable: pick(states, state => not reached.has(state)),
-    stuck: pick(candidates, state => reached.has(state) and not can_finish.has(state)),
-    depends_on_guards: pick(
+    unreachable: once_each_where(states, state => not reached.has(state)),
+    stuck: once_each_where(candidates, state => reached.has(state) and not can_finish.has(state)),
+    depends_on_guards: once_each_where(
       candidates,
       state => reached.has(state) and can_finish.has(state) and not safe.has(state),
     ),
   }
-}
-
-// Makes one of a survey's lists.
-fn pick<State: Key + Copy>(states: [State], is_wanted: fn(State) -> Bool) -> List<State> {
-  claim every state: State {
-    result.has(state) == (states.has(state) and is_wanted(state))
-  }
-
-  claim result == without_repeats(states.filter(state => result.has(state)))
-
-  picked = once_each_where(states, is_wanted).into_list()
-  proof filter_same(states, is_wanted, state => picked.has(state))
-  picked
 }
 
 // The rows that aren't hidden, in the table's order.
