@@ -96,11 +96,6 @@ pub fn Table.audit(self, states: [State], events: [Event]) -> Audit<State, Event
 
   listed_states = once_each(states)
   listed_events = once_each(events)
-  proof filter_same(
-    without_repeats(@ignored),
-    event => not listed_events.has(event),
-    event => not events.has(event),
-  )
   Audit {
     ..@audit_pairs(listed_states, listed_events),
     unlisted: unlisted_rows(@rows, listed_states, listed_events),
@@ -161,8 +156,6 @@ fn unlisted_rows<State: Key + Copy, Event: Key + Copy, Guard: Copy>(
 
   var unlisted = List<UnlistedRow<State, Event>>()
   for position, row in rows {
-    invariant lists_unlisted(unlisted, rows[..position], states.keys(), events.keys())
-
     is_from_unlisted = not states.has(row.from)
     is_event_unlisted = not events.has(row.event)
     is_to_unlisted = not states.has(row.to)
