@@ -79,6 +79,8 @@ These things are only tested:
 - Other types work, such as tuples for states, records for events, and floats or stored functions for guards.
 - Calls are as fast as [Speed](#speed) says, and machines share a table, with up to a million rows or events to ignore or so (test/*_speed.stet).
 
+The tests also compare the answers for generated tables with those of plain versions that read every row.
+
 ## Ignoring stray events
 
 `Table.new(rows, ignored: events)` names events that may arrive at any time, such as a late timer. An event is *ignored* in a state if it's in that list and the state has no row for it. Sending it then succeeds, judges no guard and leaves the state as it was. Where the state does have rows for the event, they decide, so it can still be refused.
